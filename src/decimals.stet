@@ -1,0 +1,67 @@
+// Positive decimal numbers in scientific notation.
+import big { Nat }
+
+pub type Digits = Text where is_significand(it)
+
+// The number whose first digit is worth 10^exponent, so "125" with the exponent 2 is 1.25e2.
+pub data Scientific { digits: Digits, exponent: i32 }
+
+// A zero at either end would make a shorter number look longer.
+pub fn is_significand(text: Str) -> Bool {
+  not text.is_empty()
+    and text.bytes.all(byte => '0' <= byte <= '9')
+    and text[0] != '0'
+    and text[text.size - 1] != '0'
+}
+
+// The digits, read as a whole number.
+pub fn Scientific.significand(self) -> Nat {
+  Nat.parse_decimal(@digits, @digits.size) else panic("a significand has only digits")
+}
+
+// The number is `significand * 10^scale`.
+pub fn Scientific.scale(self) -> Int { Int(@exponent) - (@digits.size - 1) }
+
+pub Scientific is Shown {
+  fn text(self) -> Text {
+    point = if @digits.size > 1 { "." } else { "" }
+    "{@digits[..1]}{point}{@digits[1..]}e{@exponent}"
+  }
+}
+
+// Reads a number only if it's spelled as `text` would write it.
+pub fn parse(text: Str) -> Scientific? {
+  (mantissa, exponent) = text.cut('e')
+  digits = try Digits.of(mantissa.replace(".", ""))
+  number = Scientific { digits, exponent: try i32.of(try (try exponent).to_int()) }
+  if number.text() == text { number } else { none }
+}
+
+test "reads the digits and the exponent" {
+  number = parse("1.25e-7") else panic("it's well formed")
+  expect number == Scientific { digits: "125", exponent: -7 }
+  expect number.significand() == Nat.from_u64(125) and number.scale() == -9
+  expect parse("5e0") == Scientific { digits: "5", exponent: 0 }
+}
+
+test "refuses every other spelling" {
+  text = each(
+    "",
+    "e",
+    "1.5",
+    "15e0",
+    "1.50e0",
+    "0.5e0",
+    "1.e0",
+    "1.5e+1",
+    "-1e0",
+    "1.2.3e0",
+    "1e9999999999",
+  )
+  expect parse(text) is none
+}
+
+test "reads back what it writes" (middle: u64, exponent: i32) {
+  number = Scientific { digits: "1{middle}9", exponent }
+  expect parse(number.text()) == number
+}
