@@ -1,0 +1,142 @@
+// Decides whether a bit pattern is a decimal's correct rounding, by exact integer comparison with
+// both neighboring floats. It never divides, and shares no arithmetic with the code that proposes
+// the bits.
+import big { Integer, power }
+import ./decimals { Scientific }
+import ./floats { Format }
+
+pub type Verdict =
+  | nearest  // Every other float is farther away.
+  | tie      // A neighbor is just as near, and these bits are the even ones.
+  | wrong
+
+// The value of a bit pattern in units of the smallest float, as IEEE 754 defines it.
+pub spec fn float_units(format: Format, bits: Int) -> Int {
+  size = format.binade_size()
+  if bits < size { bits } else { (size + bits % size) * power(2, bits / size - 1) }
+}
+
+// How far a float is from the number `numerator / denominator`, times that denominator.
+spec fn miss_of(format: Format, numerator: Int, denominator: Int, bits: Int) -> Int {
+  (numerator - denominator * float_units(format, bits)).abs()
+}
+
+// How far a float is from a decimal, times a factor that's the same for every float.
+pub spec fn miss(format: Format, number: Scientific, bits: Int) -> Int {
+  scale = number.exponent - (number.digits.size - 1)
+  numerator = value_of_digits(number.digits, 10) * power(10, scale) * power(2, format.unit_bits)
+  miss_of(format, numerator, power(10, -scale), bits)
+}
+
+pub spec fn is_nearest(format: Format, number: Scientific, bits: Int) -> Bool {
+  every other in 0..=format.infinity() { miss(format, number, bits) <= miss(format, number, other) }
+}
+
+pub spec fn has_rival(format: Format, number: Scientific, bits: Int) -> Bool {
+  any other in 0..=format.infinity() {
+    other != bits and miss(format, number, other) == miss(format, number, bits)
+  }
+}
+
+pub fn judge(format: Format, number: Scientific, bits: Int) -> Verdict {
+  require 0 <= bits <= format.infinity()
+  claim (result == :nearest)
+    == (is_nearest(format, number, bits) and not has_rival(format, number, bits))
+  claim (result == :tie)
+    == (is_nearest(format, number, bits) and has_rival(format, number, bits) and bits % 2 == 0)
+
+  scale = number.scale()
+  ten = Integer.from_int(10)
+  numerator = number.significand().to_integer().mul(ten.pow(max(scale, 0))).shl(format.unit_bits)
+  denominator = ten.pow(max(-scale, 0))
+
+  // Each is -1, 0 or 1 as these bits are nearer than that neighbor, as near or farther.
+  own = measure_miss(format, numerator, denominator, bits)
+  versus_below = if bits == 0 {
+    -1
+  } else {
+    own.compare(measure_miss(format, numerator, denominator, bits - 1))
+  }
+
+  versus_above = if bits == format.infinity() {
+    -1
+  } else {
+    own.compare(measure_miss(format, numerator, denominator, bits + 1))
+  }
+
+  proof neighbors_decide(format, number, bits)
+  match max(versus_below, versus_above) {
+    -1 => :nearest
+    0 if bits % 2 == 0 => :tie
+    else => :wrong
+  }
+}
+
+fn measure_miss(format: Format, numerator: Integer, denominator: Integer, bits: Int) -> Integer {
+  require 0 <= bits <= format.infinity()
+  claim result.value() == miss_of(format, numerator.value(), denominator.value(), bits)
+
+  float = format.decode(bits)
+  numerator.sub(denominator.mul_int(Int(float.significand)).shl(float.shift)).abs()
+}
+
+// The next bit pattern is a larger float, even where the exponent changes.
+proof fn next_is_larger(format: Format, bits: Int) {
+  require 0 <= bits
+  claim float_units(format, bits) < float_units(format, bits + 1)
+
+  size = format.binade_size()
+  prove size > 0
+  if (bits + 1) % size == 0 {
+    prove (bits + 1) / size == bits / size + 1 and bits % size == size - 1
+  } else {
+    prove (bits + 1) / size == bits / size and (bits + 1) % size == bits % size + 1
+  }
+}
+
+proof fn floats_ascend(format: Format, low: Int, high: Int) {
+  require 0 <= low < high
+  claim float_units(format, low) < float_units(format, high)
+  decreases high - low
+
+  next_is_larger(format, high - 1)
+  if low < high - 1 { floats_ascend(format, low, high - 1) }
+}
+
+// Of three floats in order, the middle one can't be the farthest from a number.
+proof fn middle_is_nearer(format: Format, number: Scientific, low: Int, middle: Int, high: Int) {
+  require 0 <= low < middle < high
+  claim miss(format, number, middle) < max(miss(format, number, low), miss(format, number, high))
+
+  floats_ascend(format, low, middle)
+  floats_ascend(format, middle, high)
+  denominator = power(10, -(number.exponent - (number.digits.size - 1)))
+  prove denominator * float_units(format, low) < denominator * float_units(format, middle)
+  prove denominator * float_units(format, middle) < denominator * float_units(format, high)
+}
+
+// If a neighbor is no nearer, then every float beyond it is farther.
+proof fn neighbors_decide(format: Format, number: Scientific, bits: Int) {
+  require 0 <= bits <= format.infinity()
+  claim if bits > 0 and miss(format, number, bits) <= miss(format, number, bits - 1) {
+    every other in 0..bits - 1 { miss(format, number, bits) < miss(format, number, other) }
+  } by {
+    prove every other in 0..bits - 1 {
+      miss(format, number, bits) < miss(format, number, other)
+    } by {
+      middle_is_nearer(format, number, other, bits - 1, bits)
+    }
+  }
+
+  claim if miss(format, number, bits) <= miss(format, number, bits + 1) {
+    every other in bits + 2..=format.infinity() {
+      miss(format, number, bits) < miss(format, number, other)
+    }
+  } by {
+    prove every other in bits + 2..=format.infinity() {
+      miss(format, number, bits) < miss(format, number, other)
+    } by {
+      middle_is_nearer(format, number, bits, bits + 1, other)
+    }
+  }
+}
