@@ -1,0 +1,84 @@
+// A test case: a decimal, its correct bits, and how close it comes to a midpoint.
+import big { Nat }
+import ./confirm
+import ./decimals { Scientific }
+import ./distances { Distance }
+import ./floats { Format }
+import ./scales { Scale }
+
+pub table Kind | label: Str {
+  tie          | "tie"
+  near_below   | "near-below"
+  near_above   | "near-above"
+}
+
+// The midpoint is that of the two floats on either side of the decimal.
+pub type Case {
+  pub readonly format: Format,
+  pub readonly number: Scientific,
+  pub readonly bits: Int,
+  pub readonly kind: Kind,
+  pub readonly distance: Distance?,  // A tie has none.
+}
+  claim 0 <= @bits <= @format.infinity() and confirm.is_nearest(@format, @number, @bits)
+  claim (@kind == :tie) == confirm.has_rival(@format, @number, @bits)
+  claim if @kind == :tie { @bits % 2 == 0 }
+
+// What division says about a decimal, before it's confirmed.
+data Proposal { bits: Int, kind: Kind, distance: Distance? }
+
+// Returns none if the decimal's exponent has no midpoints, or if it's past the last gap.
+pub fn Case.of(format: Format, take number: Scientific) -> Case? {
+  if not (format.min_exponent <= number.exponent <= format.max_exponent) { return none }
+  Proposal { bits, kind, distance } = take try propose(format, number)
+
+  expected: confirm.Verdict = if kind == :tie { :tie } else { :nearest }
+  if confirm.judge(format, number, bits) != expected {
+    panic("a rounding wasn't confirmed by its neighbors")
+  }
+
+  Case { format, number, bits, kind, distance }
+}
+
+fn propose(format: Format, number: Scientific) -> Proposal? {
+  scale = Scale(number.scale())
+  significand = number.significand()
+  shift = scale.float_shift(format, significand)
+  grid = scale.grid(format, shift)
+  division = significand.mul(grid.step).div_rem(grid.half_gap) else panic("a gap isn't zero")
+  half_gaps = division.quotient.to_u64() else panic("the shift leaves a float's significand")
+
+  below = shift * format.binade_size() + Int(half_gaps / 2)
+  if below >= format.infinity() { return none }
+
+  midpoint = grid.half_gap.mul(Nat.from_u64(half_gaps | 1))
+  if half_gaps % 2 == 0 {
+    gap = grid.half_gap.checked_sub(division.remainder) else panic("a remainder is the smaller")
+    Proposal { bits: below, kind: :near_below, distance: Distance(gap, midpoint) }
+  } else if division.remainder.is_zero() {
+    Proposal { bits: below + below % 2, kind: :tie, distance: none }
+  } else {
+    Proposal {
+      bits: below + 1,
+      kind: :near_above,
+      distance: Distance(division.remainder, midpoint),
+    }
+  }
+}
+
+// The closer case comes first, and of two that are equally close, the smaller decimal.
+pub fn Case.ranks_before(self, other: Case) -> Bool {
+  order = match (@distance, other.distance) {
+    (some(own), some(theirs)) => own.compare(theirs)
+    (none, some(_)) => -1
+    (some(_), none) => 1
+    (none, none) => 0
+  }
+
+  if order != 0 { return order < 0 }
+  (@number.exponent, @number.digits[..]) < (other.number.exponent, other.number.digits[..])
+}
+
+pub fn Case.hardness_text(self) -> Text {
+  if @distance is some(distance) { distance.hardness().to_fixed(2) } else { "inf" }
+}
