@@ -1,0 +1,149 @@
+// Finds the decimals of one exponent and digit count that are closest to a midpoint.
+//
+// Between two powers of two, the decimal with significand d is `d * step`, and a midpoint is
+// `j * half_gap` for an odd j. Their relative distance depends only on the fraction j / d, and
+// grows as that moves away from `step / half_gap`. So a walk along the fractions meets the decimals
+// on one side of their midpoints from the hardest to the easiest, and merging the walks skips none.
+import big { Nat }
+import ./cases { Case }
+import ./decimals { Digits, Scientific }
+import ./farey { Fraction, Walk, quotient }
+import ./floats { Format }
+import ./scales { Grid, Scale }
+
+pub type DigitCount = i32 where it >= 1
+
+pub data Target { format: Format, exponent: i32, digit_count: DigitCount }
+  where format.min_exponent <= exponent <= format.max_exponent
+
+// A target's significands from `first` to `last`, among which the floats are evenly spaced.
+data Band { grid: Grid, first: Nat, last: Nat }
+
+// The significands that a fraction stands for, from `next` to `last`. They're the odd multiples of
+// its denominator, which are all at the same relative distance.
+data Multiples { next: Nat, stride: Nat, last: Nat }
+
+// The near misses on one side of a band's midpoints, from the hardest.
+data Side { band: Band, walk: Walk, multiples: Multiples? }
+
+// The `count` closest decimals that are neither a midpoint nor a float, in order of rank, or all of
+// them if there are fewer.
+pub fn near_misses(target: Target, count: Size) -> List<Case> {
+  var sides = List<Side>()
+  for band in target.bands() {
+    // With a half gap of 1, every decimal is a midpoint or a float.
+    if band.grid.half_gap == one() { continue }
+    for walk in farey.walks_from(band.grid.step, band.grid.half_gap, band.last) {
+      sides.push(Side { band, walk, multiples: band.near_multiples(walk.current) })
+    }
+  }
+
+  var heads = Heap<(Case, Size)>(), found = List<Case>()
+  for index, edit side in sides {
+    if side.next() is some(digits) { heads.push((target.case(digits), index), head_first) }
+  }
+
+  while found.size < count and heads.pop(head_first) is some((case, index)) {
+    found.push(case)
+    if sides[index].next() is some(digits) { heads.push((target.case(digits), index), head_first) }
+  }
+
+  found
+}
+
+// The `count` smallest decimals that are exactly on a midpoint, or all of them if there are fewer.
+pub fn ties(target: Target, count: Size) -> List<Case> {
+  var found = List<Case>()
+  for band in target.bands() {
+    // The only fraction at no distance is `step / half_gap` itself.
+    if not band.grid.step.is_odd() { continue }
+    var multiples = band.odd_multiples(band.grid.half_gap, band.last) else continue
+    while found.size < count and multiples.next_digits() is some(digits) {
+      found.push(target.case(digits))
+    }
+  }
+
+  found
+}
+
+fn head_first(a: (Case, Size), b: (Case, Size)) -> Bool { a.0.ranks_before(b.0) }
+
+fn Target.case(self, take digits: Digits) -> Case {
+  if digits.size != @digit_count { panic("a significand has the wrong number of digits") }
+  Case.of(@format, Scientific { digits, exponent: @exponent })
+    else panic("a band lies within the format's range")
+}
+
+// Cuts the significands at each power of two, and leaves out those past the last gap.
+fn Target.bands(self) -> List<Band> {
+  scale = Scale(Int(@exponent) - (@digit_count - 1))
+  var first = Nat.from_u64(10).pow(@digit_count - 1)
+  highest = minus_one(first.mul(Nat.from_u64(10)))
+  top_shift = @format.decode(@format.infinity() - 1).shift
+
+  var bands = List<Band>()
+  for shift in scale.float_shift(@format, first)..=min(
+    scale.float_shift(@format, highest),
+    top_shift,
+  ) {
+    grid = scale.grid(@format, shift)
+    power_of_two = grid.half_gap.shl(@format.fraction_bits + 2)
+    last = lesser(quotient(minus_one(power_of_two), grid.step), highest)
+    bands.push(Band { grid, first: replace(edit first, last.add(one())), last })
+  }
+
+  bands
+}
+
+fn Side.next(edit self) -> Digits? {
+  loop {
+    if edit @multiples is some(multiples) and multiples.next_digits() is some(digits) {
+      return digits
+    }
+
+    if @band.is_out_of_reach(@walk.current) { return none }
+    @walk.advance()
+    @multiples = @band.near_multiples(@walk.current)
+  }
+}
+
+// True if even the band's first significand would be half a gap or more from its midpoint at this
+// fraction's distance. Then so would every significand, at every later fraction.
+fn Band.is_out_of_reach(self, fraction: Fraction) -> Bool {
+  fraction.residue.magnitude.mul(@first).compare(@grid.half_gap.mul(fraction.denominator)) >= 0
+}
+
+fn Band.near_multiples(self, fraction: Fraction) -> Multiples? {
+  if not fraction.has_odd_numerator or fraction.residue.is_zero() { return none }
+
+  // A multiple that's half a gap or more away is a float, or belongs to another midpoint.
+  most = quotient(minus_one(@grid.half_gap), fraction.residue.magnitude)
+  @odd_multiples(fraction.denominator, lesser(fraction.denominator.mul(most), @last))
+}
+
+fn Band.odd_multiples(self, base: Nat, take last: Nat) -> Multiples? {
+  // Every multiple would end in 0, and there may be far too many to try.
+  if quotient(base, Nat.from_u64(10)).mul(Nat.from_u64(10)) == base { return none }
+
+  below = quotient(minus_one(@first), base)
+  times = below.add(Nat.from_u64(if below.is_odd() { 2 } else { 1 }))
+  Multiples { next: base.mul(times), stride: base.shl(1), last }
+}
+
+// Passes over a significand that ends in 0, which is really a shorter one.
+fn Multiples.next_digits(edit self) -> Digits? {
+  while @next.compare(@last) <= 0 {
+    text = @next.decimal()
+    @next = @next.add(@stride)
+    if Digits.of(text) is some(digits) { return digits }
+  }
+
+  none
+}
+
+fn one() -> Nat { Nat.from_u64(1) }
+fn minus_one(n: Nat) -> Nat { n.checked_sub(one()) else panic("the number is positive") }
+
+fn lesser(take a: Nat, b: Nat) -> Nat {
+  if a.compare(b) <= 0 { a } else { b }
+}
