@@ -1,0 +1,50 @@
+// A choice of whole numbers on the command line, such as `-5..5,23`.
+
+// It includes both of its ends.
+pub data Span { low: i32, high: i32 } where low <= high
+
+pub data Choice { spans: List<Span> }
+
+pub Choice is Shown, FromText {
+  misfit = "has to be numbers or rising ranges, such as 15..17,19"
+
+  fn text(self) -> Text { @spans.map(span => "{span.low}..{span.high}").join(",") }
+
+  fn read(text: Str) -> Choice? {
+    var spans = List<Span>()
+    for part in text.split(',') {
+      (first, last) = part.cut_text("..")
+      low = try i32.of(try first.to_int())
+      high = try i32.of(try (last else first).to_int())
+      if low > high { return none }
+      spans.push(Span { low, high })
+    }
+
+    Choice { spans }
+  }
+}
+
+pub fn Choice.between(low: i32, high: i32) -> Choice {
+  require low <= high
+
+  Choice { spans: [Span { low, high }] }
+}
+
+pub fn Choice.is_within(self, low: Int, high: Int) -> Bool {
+  @spans.all(span => low <= span.low and span.high <= high)
+}
+
+// Each number once, however many spans have it.
+pub fn Choice.numbers(self) -> List<i32> {
+  var numbers = Set<i32>()
+  for span in @spans {
+    for number in span.low..=span.high { numbers.add(number) }
+  }
+
+  numbers.keys()
+}
+
+test "reads numbers and ranges" {
+  expect Choice.read("-3..-1,7,-2..0")?.numbers() == [-3, -2, -1, 7, 0]
+  expect Choice.read(each("", "1,", "2..1", "1..", "..1", "1..2..3", "x", "3000000000")) is none
+}
