@@ -3,6 +3,7 @@ import cli
 import io
 import system
 import ./choices { Choice }
+import ./exam { Exam, Problem }
 import ./floats { Format }
 import ./generate
 import ./search { Target }
@@ -10,6 +11,8 @@ import ./search { Target }
 // Finds the decimals that are hardest to round to a float.
 type Command =
   | generate(Generate)  // write cases, ranked from the hardest
+  // report a parser's failures, given lines of DECIMAL HEX-BITS
+  | check(cases: cli.File, answers: cli.FileOrDash?)
 
 data Generate {
   exponents: Choice?,  // the E of 1.23eE, as in -10..10,308 (default: all that the format has)
@@ -60,10 +63,34 @@ fn run_generate(options: Generate) -> u8 {
   0
 }
 
+// Names the line in any problem that `handle` finds. Standard input is read if there's no path.
+fn read_lines(path: Path?, name: Str, handle: fn(Str) fails Problem) {
+  var line_number = 0
+  io.reader_or_stdin(path).each_line(line => {
+    line_number += 1
+    handle(line.utf8_lossy()) catch problem {
+      fail Refusal { message: "line {line_number} of the {name}: {problem.message}" }
+    }
+  })
+}
+
+fn run_check(cases: Path, answers: Path?) -> u8 {
+  var exam = Exam()
+  read_lines(cases, "cases", line => exam.read_case(line))
+
+  // A run of generate that failed may leave an empty file, which any parser would pass.
+  if exam.is_empty() { fail Refusal { message: "there are no cases to check" } }
+
+  read_lines(answers, "answers", line => exam.read_answer(line))
+  io.with_stdout(add => add(exam.report()))
+  if exam.is_passed() { 0 } else { 1 }
+}
+
 fn main() -> u8 {
   command = cli.read<Command>("halfway") catch e { return cli.report(e) }
   match command {
     :generate(options) => run_generate(options)
+    :check(cases, answers) => run_check(cases.path(), answers?.path())
   } catch failure {
     match failure {
       Refusal(refusal) => io.report(2, "halfway: {system.unquoted_line(refusal.message)}")

@@ -1,5 +1,5 @@
 // These tests run the real main on a simulated machine.
-import server/scenarios { CommandResult, run_command, start_command }
+import server/scenarios { CommandResult, run_command, start_command, write_file }
 
 fn with_tool(scene: fn()) { scenarios.run(main, autostart: false, scene) }
 
@@ -52,5 +52,51 @@ test "a reader that goes away ends the tool with 141" with scenarios {
     process = start_command("generate -e 0 -d 1")
     process.close_output()
     expect process.wait_for_exit(1m) == 141
+  })
+}
+
+test "check passes a correct parser on what generate wrote" with scenarios {
+  with_tool(() => {
+    cases = run_command("generate -e -324,-308,23,308 -d 2,19 -n 2 -t 1").stdout
+    var answers = ""
+    for line in cases.lines()[1..] {
+      text = line.cut('\t').0
+      float = text.to_float() else F64.infinity()
+      answers.add("{text} {float.bits().hex(16)}\n")
+    }
+
+    write_file("cases", cases)
+    write_file("answers", answers)
+    passed = CommandResult { stdout: "# 0 of 18 cases failed\n" }
+    expect run_command("check cases answers") == passed
+    expect run_command("check cases", input: answers) == passed
+    expect run_command("check cases -", input: answers) == passed
+  })
+}
+
+test "check exits with 1 if an answer is wrong or missing" with scenarios {
+  with_tool(() => {
+    write_file("cases", "1e23\t44b52d02c7e14af6\ttie\tinf\r\n")
+    expect run_command("check cases", input: "1e23 44b52d02c7e14af7\r\n") == CommandResult {
+      exit_code: 1,
+      stdout: "# decimal\texpected\tanswer\tkind\tprecision\n"
+        + "1e23\t44b52d02c7e14af6\t44b52d02c7e14af7\ttie\texact\n# 1 of 1 case failed\n",
+    }
+
+    expect run_command("check cases").exit_code == 1
+  })
+}
+
+test "check refuses files that it can't use" with scenarios {
+  with_tool(() => {
+    expect run_command("check cases") == refusal("\"cases\": no such file or folder")
+    write_file("cases", "# decimal\n")
+    expect run_command("check cases") == refusal("there are no cases to check")
+    write_file("cases", "# decimal\n1e0 3c01\n")
+    expect run_command("check cases")
+      == refusal("line 2 of the cases: the bits aren't the decimal's correct rounding")
+    write_file("cases", "1e0 3c00\n")
+    expect run_command("check cases", input: "2e0 4000")
+      == refusal("line 1 of the answers: the decimal isn't one of the cases")
   })
 }

@@ -1,0 +1,67 @@
+const case_lines = """
+  # decimal bits kind hardness
+  1e23 44b52d02c7e14af6 tie inf
+  4.2043939226778087e-300 01c68674e88d802b near-below 110.65
+  3e-300 01c01297d23ab683 near-above 54.88
+  7.038531e-26 15ae43fd
+  """
+
+fn marked(case_text: Str, answer_text: Str) -> Exam {
+  var exam = Exam()
+  for line in case_text.lines() { exam.read_case(line) }
+  for line in answer_text.lines() { exam.read_answer(line) }
+  exam
+}
+
+test "passes right answers in any order and spelling" {
+  answers = "7.038531e-26 15AE43FD\n\n3e-300\t1c01297d23ab683\n# a note\n"
+    + " 1e23 0x44b52d02c7e14af6 \n4.2043939226778087e-300 01c68674e88d802b"
+  exam = marked(case_lines, answers)
+  expect exam.is_passed() and exam.report() == "# 0 of 4 cases failed\n"
+}
+
+test "reports each failure with the precision that it demanded" {
+  answers = "1e23 44b52d02c7e14af7\n4.2043939226778087e-300 01c68674e88d802c\n7.038531e-26 15ae43fe"
+  expect marked(case_lines, answers).report().lines() == [
+    "# decimal\texpected\tanswer\tkind\tprecision",
+    "1e23\t44b52d02c7e14af6\t44b52d02c7e14af7\ttie\texact",
+    "4.2043939226778087e-300\t01c68674e88d802b\t01c68674e88d802c\tnear-below\t111",
+    "3e-300\t01c01297d23ab683\tmissing\tnear-above\t55",
+    "7.038531e-26\t15ae43fd\t15ae43fe\tnear-below\t55",
+    "# 4 of 4 cases failed",
+    "# the easiest near miss that was rounded wrongly demanded 55 bits",
+  ]
+}
+
+test "a missing answer says nothing about precision" {
+  report = marked(case_lines, "4.2043939226778087e-300 0").report()
+  expect report.ends_with("demanded 111 bits\n")
+  expect marked(case_lines, "").report().ends_with("# 4 of 4 cases failed\n")
+}
+
+test "an answer that isn't a bit pattern fails" {
+  answer = each("", "NaN", "0x", "-15ae43fd", "015ae43fd", "15ae43fd or so")
+  exam = marked("7.038531e-26 15ae43fd", "7.038531e-26 {answer}")
+  expect not exam.is_passed() and exam.report().contains("\tunreadable\t")
+}
+
+test "any one wrong bit fails" {
+  answer = u64(0x44b5_2d02_c7e1_4af6) ^ (u64(1) << each(0..64))
+  exam = marked("1e23 44b52d02c7e14af6", "1e23 {answer.hex(16)}")
+  expect not exam.is_passed() and exam.report().contains("\t{answer.hex(16)}\ttie")
+}
+
+test "refuses damaged cases" {
+  expect marked(
+    each("1e23", "1e23 44b52", "10e22 44b52d02c7e14af6", "1e0 3c0g", "1e0 0x3c"),
+    "",
+  ) fails :not_a_case
+  expect marked("1e400 7ff0000000000000", "") fails :out_of_range
+  expect marked("1e23 44b52d02c7e14af7", "") fails :wrong_bits
+  expect marked("1e0 3c00\n1e0 3c00", "") fails :repeated_case
+}
+
+test "refuses answers that don't match the cases" {
+  expect marked(case_lines, "1e24 0") fails :unknown_case
+  expect marked(case_lines, "1e23 0\n1e23 44b52d02c7e14af6") fails :repeated_answer
+}
