@@ -1,6 +1,7 @@
 // Marks a parser's answers to a file of cases.
 import big { Nat }
 import ./cases { Case }
+import ./confirm
 import ./decimals
 import ./floats { Format }
 
@@ -51,7 +52,7 @@ pub fn Exam.read_answer(edit self, line: Str) {
   }
 }
 
-fn is_ignored(line: Str) -> Bool { line.is_blank() or line.starts_with("#") }
+fn is_ignored(line: Str) -> Bool { line.trim().is_empty() or line.starts_with("#") }
 
 // Zeros at the start may be left out, as JavaScript's `toString(16)` leaves them.
 fn parse_bits(format: Format, text: Str) -> u64? {
@@ -62,7 +63,20 @@ fn Question.is_passed(self) -> Bool { @answer is :bits(bits) and bits == @case.b
 
 pub fn Exam.is_empty(self) -> Bool { @questions.is_empty() }
 
-pub fn Exam.is_passed(self) -> Bool { @questions.all((_, question) => question.is_passed()) }
+pub fn Exam.is_passed(self) -> Bool {
+  // A parser passes only if it answered every case with a nearest float, and every tie with the
+  // even one.
+  claim if result {
+    every _, question in @questions {
+      question.answer is :bits(bits)
+        and confirm.is_nearest(question.case.format, question.case.number, bits)
+        and (bits % 2 == 0
+          or not confirm.has_rival(question.case.format, question.case.number, bits))
+    }
+  }
+
+  @questions.all((_, question) => question.is_passed())
+}
 
 // A line for each failure, and then a summary.
 pub fn Exam.report(self) -> Text {
