@@ -92,7 +92,8 @@ pub fn Exam.report(self) -> Text {
     }
   }
 
-  summary = "# {failed} of {@questions.size.with_noun("case", "cases")} failed\n"
+  noun = if @questions.size == 1 { "case" } else { "cases" }
+  summary = "# {failed} of {@questions.size} {noun} failed\n"
   if failed == 0 { return summary }
 
   var report = "# decimal\texpected\tanswer\tkind\tprecision\n{rows}{summary}"
