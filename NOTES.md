@@ -21,3 +21,22 @@
    digit count.
 6. A parser never passes with a wrong or missing answer, and each failure is reported with the
    precision that it demanded.
+
+## Other rules
+- Only positive decimals are made, since rounding is the same on both sides of zero.
+- A decimal's midpoint is that of the two floats on either side of it. Zero counts as a float, and
+  so does infinity, as the next power of two after the largest float. Nothing beyond that is a case.
+- A decimal that's exactly a float is never generated. So an exponent and digit count may have fewer
+  cases than were asked for, or none, as 15-digit whole numbers have. That isn't an error.
+- An exponent at which the format has no midpoint is refused. Digit counts and case counts are
+  limited only by time and memory.
+- Of cases at the same distance, the smaller decimal comes first. So the ties that are listed are
+  the smallest ones.
+- `check` reads only the first two columns of the cases, and takes the format from the width of the
+  bits. It works each case out again, and refuses a file with wrong bits, a repeated decimal or no
+  cases.
+- An answer has to spell its decimal as the case does. One for an unknown decimal, or a second one
+  for the same decimal, stops the check with exit code 2.
+- An answer's bits may have `0x` before them, be in either case and leave out zeros at the start.
+- Blank lines, and lines that begin with `#`, are ignored in both files.
+- Failures are listed in the order of the cases.
