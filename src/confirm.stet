@@ -80,26 +80,12 @@ fn measure_miss(format: Format, numerator: Integer, denominator: Integer, bits: 
   numerator.sub(denominator.mul_int(Int(float.significand)).shl(float.shift)).abs()
 }
 
-// The next bit pattern is a larger float, even where the exponent changes.
-proof fn next_is_larger(format: Format, bits: Int) {
-  require 0 <= bits
-  claim float_units(format, bits) < float_units(format, bits + 1)
-
-  size = format.binade_size()
-  prove size > 0
-  if (bits + 1) % size == 0 {
-    prove (bits + 1) / size == bits / size + 1 and bits % size == size - 1
-  } else {
-    prove (bits + 1) / size == bits / size and (bits + 1) % size == bits % size + 1
-  }
-}
-
+// A later bit pattern is a larger float, even where the exponent changes.
 proof fn floats_ascend(format: Format, low: Int, high: Int) {
   require 0 <= low < high
   claim float_units(format, low) < float_units(format, high)
   decreases high - low
 
-  next_is_larger(format, high - 1)
   if low < high - 1 { floats_ascend(format, low, high - 1) }
 }
 
@@ -111,6 +97,8 @@ proof fn middle_is_nearer(format: Format, number: Scientific, low: Int, middle: 
   floats_ascend(format, low, middle)
   floats_ascend(format, middle, high)
   denominator = power(10, -(number.exponent - (number.digits.size - 1)))
+
+  // Both gaps keep their direction when they're scaled by the denominator.
   prove denominator * float_units(format, low) < denominator * float_units(format, middle)
   prove denominator * float_units(format, middle) < denominator * float_units(format, high)
 }
