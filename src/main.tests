@@ -35,6 +35,13 @@ test "generate covers every exponent of the format by default" with scenarios {
   })
 }
 
+test "generate has the defaults that its help gives" with scenarios {
+  with_tool(() => {
+    expect run_command("generate -e 23")
+      == run_command("generate -e 23 -d 15..20 -n 10 -t 2 -f f64")
+  })
+}
+
 test "generate refuses what it can't search" with scenarios {
   with_tool(() => {
     expect run_command("generate -e 309")
