@@ -3,7 +3,7 @@
 
 At real digit counts there are too many decimals to try. So to see that no harder one was left out,
 this looks for them by another method: it bisects the significands, and drops each range in which no
-modular product comes close enough.
+modular product comes close enough. It finds the ties by solving a congruence for each last digit.
 """
 import math
 import os
@@ -101,12 +101,39 @@ def near_misses_within(format, exponent, digits, limit):
     return sorted(found)
 
 
-def check_suite(format, exponents, digit_counts, count, search=True):
-    result = run("generate", "-f", format.name, "-n", str(count),
+def ties_between(unit, spacing, first, end, count):
+    """The smallest significands in range(first, end) that are on a midpoint and don't end in 0."""
+    # With the last digit r, a tie is (10 q + r) a = half, modulo 2 half.
+    a, half = (2 * unit / spacing).as_integer_ratio()
+    common = math.gcd(10 * a, 2 * half)
+    period = 2 * half // common
+    found = []
+    for r in range(1, 10):
+        if (half - r * a) % common == 0:
+            q = (half - r * a) // common * pow(10 * a // common, -1, period)
+            least = first + (10 * q + r - first) % (10 * period)
+            found += range(least, end, 10 * period)[:count]
+    return sorted(found)[:count]
+
+
+def smallest_ties(format, exponent, digits, count):
+    unit = Fraction(10) ** (exponent - digits + 1)
+    found, first = [], 10 ** (digits - 1)
+    while first < 10**digits and first * unit < 2 ** (format.max_log + 1):
+        spacing = spacing_at(format, first * unit)
+        end = min(10**digits, math.ceil(spacing * 2**format.precision / unit))
+        found += ties_between(unit, spacing, first, end, count)
+        first = end
+    return [significand * unit for significand in found[:count]]
+
+
+def check_suite(format, exponents, digit_counts, count, tie_count=2, search=True):
+    """Without `search`, this looks only for ties that were left out, and not for near misses."""
+    result = run("generate", "-f", format.name, "-n", str(count), "-t", str(tie_count),
                  "-e", ",".join(map(str, exponents)), "-d", ",".join(map(str, digit_counts)))
     assert result.returncode == 0, result.stderr
 
-    ranking, near_misses = [], defaultdict(list)
+    ranking, ties, near_misses = [], defaultdict(list), defaultdict(list)
     for text, bits, kind, hardness in rows(result.stdout):
         x = Fraction(text)
         mantissa, exponent = text.split("e")
@@ -119,6 +146,7 @@ def check_suite(format, exponents, digit_counts, count, search=True):
         ranking.append((distance, x))
         if distance == 0:
             assert (kind, hardness) == ("tie", "inf"), text
+            ties[int(exponent), digits].append(x)
             continue
         assert kind == ("near-above" if x > midpoint_at(format, x) else "near-below"), text
         score = math.log2(distance.denominator) - math.log2(distance.numerator)
@@ -126,12 +154,17 @@ def check_suite(format, exponents, digit_counts, count, search=True):
         near_misses[int(exponent), digits].append((distance, x))
     assert all(a < b for a, b in zip(ranking, ranking[1:])), "the cases are out of order"
 
-    for exponent in exponents if search else []:
+    for exponent in exponents:
         for digits in digit_counts:
+            target = (format.name, exponent, digits)
+            expected = smallest_ties(format, exponent, digits, tie_count)
+            assert ties[exponent, digits] == expected, target
+            if not search:
+                continue
             listed = near_misses[exponent, digits]
             limit = listed[-1][0] if len(listed) == count else 1
             expected = near_misses_within(format, exponent, digits, limit)[:count]
-            assert listed == expected, (format.name, exponent, digits)
+            assert listed == expected, target
     return result.stdout
 
 
@@ -161,3 +194,11 @@ check_suite(F32, range(-46, 39), [7, 9, 12], 3)
 check_suite(F16, range(-8, 5), [3, 5, 8, 25], 10)
 check_suite(F64, edges, [767, 768, 769, 1100], 3, search=False)
 check_report(check_suite(F64, range(-324, 309), range(15, 22), 3, search=False))
+
+# A double's tie has at most 768 digits, a single's 113 and a half's 22. Six ties in a row step over
+# one that ends in 0. The halves' lists are whole, so they cross each power of two.
+check_suite(F64, edges, range(1, 771), 0, tie_count=6, search=False)
+check_suite(F64, range(-5, 61), range(1, 71), 0, tie_count=6, search=False)
+check_suite(F32, range(-46, 39), range(1, 116), 0, tie_count=6, search=False)
+halves = check_suite(F16, range(-8, 5), range(1, 25), 0, tie_count=100_000, search=False)
+assert len(rows(halves)) == 0x7C00, "each finite half has a midpoint above it"
