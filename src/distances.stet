@@ -1,5 +1,8 @@
 // The relative distance of a near miss from its midpoint, kept as an exact fraction.
-import big { Nat }
+import big { Nat, power }
+import ./proofs/ratios
+
+part proofs/distances
 
 const leading_bits = 52
 
@@ -12,31 +15,66 @@ pub type Distance {
   pub readonly precision: Int,
   leading: u64,
 }
+  claim 0 < @gap.value() <= @midpoint.value()
+  claim is_precision(@precision, @gap.value(), @midpoint.value())
+  claim @leading == leading_of(@precision, @gap.value(), @midpoint.value())
+
+// The distance is the fraction `gap / midpoint`, though maybe in other terms.
+pub spec fn Distance.is_ratio(self, gap: Int, midpoint: Int) -> Bool {
+  midpoint > 0 and @gap.value() * midpoint == gap * @midpoint.value()
+}
+
+// An error of `midpoint / 2^bits` is less than the gap, and with one bit fewer it isn't.
+pub spec fn is_precision(bits: Int, gap: Int, midpoint: Int) -> Bool {
+  bits >= 1 and gap * power(2, bits - 1) <= midpoint < gap * power(2, bits)
+}
+
+spec fn leading_of(precision: Int, gap: Int, midpoint: Int) -> Int {
+  if gap <= 0 { return 0 }
+  midpoint * power(2, leading_bits) / power(2, precision - 1) / gap
+}
+
+// `2^n <= top / bottom`, for n of either sign. A power is 1 unless its exponent is positive.
+pub spec fn reaches_power(top: Int, bottom: Int, n: Int) -> Bool {
+  bottom * power(2, n) <= top * power(2, -n)
+}
 
 // The largest n for which `2^n <= top / bottom`.
 pub fn floor_log2(top: Nat, bottom: Nat) -> Int {
   require not top.is_zero(), not bottom.is_zero()
+  claim reaches_power(top.value(), bottom.value(), result)
+  claim not reaches_power(top.value(), bottom.value(), result + 1)
 
+  proof bit_sizes_bound_log(top.value(), bottom.value())
   guess = top.bit_length() - bottom.bit_length()
   order = if guess < 0 { top.shl(-guess).compare(bottom) } else { top.shr(guess).compare(bottom) }
+  proof big.at_most_quotient(bottom.value(), top.value(), power(2, guess))
   if order < 0 { guess - 1 } else { guess }
 }
 
 pub fn Distance.new(take gap: Nat, take midpoint: Nat) -> Distance {
   require not gap.is_zero(), gap.compare(midpoint) <= 0
+  claim result.is_ratio(gap.value(), midpoint.value())
 
   whole_bits = floor_log2(midpoint, gap)
   extra = leading_bits - whole_bits
   scaled = if extra < 0 { midpoint.shr(-extra) } else { midpoint.shl(extra) }
   leading = scaled.div_rem(gap)?.quotient.to_u64() else panic("the quotient has 53 bits")
+  proof shifts_combine(midpoint.value(), leading_bits, whole_bits)
   Distance { gap, midpoint, precision: whole_bits + 1, leading }
 }
 
 // Returns -1, 0 or 1 as this distance is less than, equal to or greater than the other.
 pub fn Distance.compare(self, other: Distance) -> Int {
+  // The shortcut never disagrees with the exact fractions.
+  claim result
+    == (@gap.value() * other.midpoint.value() - other.gap.value() * @midpoint.value()).sign()
+
   own_key = (@precision, @leading)
   other_key = (other.precision, other.leading)
   if own_key != other_key {
+    proof larger_key_is_closer(self, other)
+    proof larger_key_is_closer(other, self)
     return if own_key > other_key { -1 } else { 1 }
   }
 

@@ -1,0 +1,64 @@
+part of distances
+
+// The difference of the bit lengths is the logarithm, or one more.
+proof fn bit_sizes_bound_log(top: Int, bottom: Int) {
+  require top > 0, bottom > 0
+  claim reaches_power(top, bottom, big.bit_size(top) - big.bit_size(bottom) - 1)
+  claim not reaches_power(top, bottom, big.bit_size(top) - big.bit_size(bottom) + 1)
+
+  (m, n) = (big.bit_size(top), big.bit_size(bottom))
+  big.bit_size_lower_bound(top)
+  big.bit_size_upper_bound(top)
+  big.bit_size_lower_bound(bottom)
+  big.bit_size_upper_bound(bottom)
+
+  reaches_difference(top, bottom, m - 1, n)
+  product_grows(bottom, power(2, m - 1), power(2, n), top)
+  reaches_difference(top, bottom, m, n - 1)
+  product_grows(top + 1, power(2, n - 1), power(2, m), bottom)
+}
+
+// An exponent of either sign can be written as any difference.
+pub proof fn reaches_difference(top: Int, bottom: Int, m: Int, n: Int) {
+  require m >= 0, n >= 0
+  claim reaches_power(top, bottom, m - n) == (bottom * power(2, m) <= top * power(2, n))
+
+  ratios.twos_cancel(m, n)
+  ratios.compare_alike(power(2, m), power(2, n), power(2, m - n), power(2, n - m), top, bottom)
+}
+
+// A shift up and then down is one shift, by the difference.
+proof fn shifts_combine(n: Int, up: Int, down: Int) {
+  require n >= 0, up >= 0, down >= 0
+  claim n * power(2, up) / power(2, down) == n * power(2, up - down) / power(2, down - up)
+
+  ratios.twos_cancel(up, down)
+  if up >= down {
+    quotient_bound(n * power(2, up), power(2, down), n * power(2, up - down))
+  } else {
+    big.division_by_product(n * power(2, up), power(2, up), power(2, down - up))
+    quotient_bound(n * power(2, up), power(2, up), n)
+  }
+}
+
+// The shortcut in `compare`. The larger key stands for a number that lies between the two inverses.
+proof fn larger_key_is_closer(near: Distance, far: Distance) {
+  claim if (near.precision, near.leading) > (far.precision, far.leading) {
+    near.gap.value() * far.midpoint.value() < far.gap.value() * near.midpoint.value()
+  }
+
+  (a, b, c, d) = (far.midpoint.value(), far.gap.value(), near.midpoint.value(), near.gap.value())
+  whole = power(2, near.precision - 1)
+  if near.precision > far.precision {
+    big.power_of_two_is_monotonic(far.precision, near.precision - 1)
+    mul_monotonic(power(2, far.precision), whole, b)
+    ratios.ordered_through(a, b, whole, 1, c, d)
+  } else if near.precision == far.precision and near.leading > far.leading {
+    one = power(2, leading_bits)
+    big.at_most_quotient(near.leading, a * one / whole, b)
+    big.at_most_quotient(near.leading * b, a * one, whole)
+    big.at_most_quotient(near.leading, c * one / whole, d)
+    big.at_most_quotient(near.leading * d, c * one, whole)
+    ratios.ordered_through(a, b, near.leading * whole, one, c, d)
+  }
+}
