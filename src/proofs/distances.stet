@@ -27,6 +27,16 @@ pub proof fn reaches_difference(top: Int, bottom: Int, m: Int, n: Int) {
   ratios.compare_alike(power(2, m), power(2, n), power(2, m - n), power(2, n - m), top, bottom)
 }
 
+pub proof fn reaches_lower_powers(top: Int, bottom: Int, low: Int, high: Int) {
+  require top >= 0, bottom >= 0, low <= high
+  claim if reaches_power(top, bottom, high) { reaches_power(top, bottom, low) }
+
+  big.power_of_two_is_monotonic(low, high)
+  big.power_of_two_is_monotonic(-high, -low)
+  mul_monotonic(power(2, low), power(2, high), bottom)
+  mul_monotonic(power(2, -high), power(2, -low), top)
+}
+
 // A shift up and then down is one shift, by the difference.
 proof fn shifts_combine(n: Int, up: Int, down: Int) {
   require n >= 0, up >= 0, down >= 0
