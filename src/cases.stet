@@ -4,6 +4,7 @@ import ./confirm
 import ./decimals { Scientific }
 import ./distances { Distance }
 import ./floats { Format }
+import ./midpoints
 import ./scales { Scale }
 
 pub table Kind | label: Str {
@@ -23,12 +24,42 @@ pub type Case {
   claim 0 <= @bits <= @format.infinity() and confirm.is_nearest(@format, @number, @bits)
   claim (@kind == :tie) == confirm.has_rival(@format, @number, @bits)
   claim if @kind == :tie { @bits % 2 == 0 }
+  claim is_measured(@format, @number, @bits, @kind, @distance)
+
+// The kind is the side of its midpoint that the decimal is on, and the distance is exactly
+// `|decimal - midpoint| / midpoint`.
+pub spec fn is_measured(
+  format: Format,
+  number: Scientific,
+  bits: Int,
+  kind: Kind,
+  distance: Distance?,
+) -> Bool {
+  below = midpoints.float_below(format, number, bits)
+  offset = midpoints.offset(format, number, below)
+  midpoints.is_in_gap(format, number, below)
+    and match kind {
+      :tie => offset == 0
+      :near_below => offset < 0
+      :near_above => offset > 0
+    }
+    and match distance {
+      some(near) =>
+        offset != 0 and near.is_ratio(offset.abs(), midpoints.midpoint(format, number, below))
+      none => offset == 0
+    }
+}
 
 // What division says about a decimal, before it's confirmed.
 data Proposal { bits: Int, kind: Kind, distance: Distance? }
 
 // Returns none if the decimal's exponent has no midpoints, or if it's past the last gap.
 pub fn Case.of(format: Format, take number: Scientific) -> Case? {
+  claim if result is some(case) { case.format == format and case.number == number }
+  claim (result is not none)
+    == (format.min_exponent <= number.exponent <= format.max_exponent
+      and midpoints.is_under(format, number, format.infinity()))
+
   if not (format.min_exponent <= number.exponent <= format.max_exponent) { return none }
   Proposal { bits, kind, distance } = take try propose(format, number)
 
@@ -41,6 +72,11 @@ pub fn Case.of(format: Format, take number: Scientific) -> Case? {
 }
 
 fn propose(format: Format, number: Scientific) -> Proposal? {
+  claim (result is not none) == midpoints.is_under(format, number, format.infinity())
+  claim if result is some(found) {
+    is_measured(format, number, found.bits, found.kind, found.distance)
+  }
+
   scale = Scale(number.scale())
   significand = number.significand()
   shift = scale.float_shift(format, significand)
@@ -49,9 +85,17 @@ fn propose(format: Format, number: Scientific) -> Proposal? {
   half_gaps = division.quotient.to_u64() else panic("the shift leaves a float's significand")
 
   below = shift * format.binade_size() + Int(half_gaps / 2)
+  spec position = significand.value() * grid.step.value()
+  proof midpoints.division_finds_gap(format, number, shift, position, grid.half_gap.value())
+  proof midpoints.gap_splits_floats(format, number, below, format.infinity())
   if below >= format.infinity() { return none }
 
   midpoint = grid.half_gap.mul(Nat.from_u64(half_gaps | 1))
+  prove (half_gaps | 1) == 2 * (half_gaps / 2) + 1
+  prove midpoint.value() == grid.half_gap.value() * (2 * (half_gaps / 2) + 1)
+  prove position == grid.half_gap.value() * half_gaps + division.remainder.value()
+  prove position - midpoint.value()
+    == division.remainder.value() - if half_gaps % 2 == 0 { grid.half_gap.value() } else { 0 }
   if half_gaps % 2 == 0 {
     gap = grid.half_gap.checked_sub(division.remainder) else panic("a remainder is the smaller")
     Proposal { bits: below, kind: :near_below, distance: Distance(gap, midpoint) }

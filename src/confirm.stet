@@ -16,6 +16,16 @@ pub spec fn float_units(format: Format, bits: Int) -> Int {
   if bits < size { bits } else { (size + bits % size) * power(2, bits / size - 1) }
 }
 
+// In those units, a decimal is `numerator_of / denominator_of`.
+pub spec fn numerator_of(format: Format, number: Scientific) -> Int {
+  scale = number.exponent - (number.digits.size - 1)
+  value_of_digits(number.digits, 10) * power(10, scale) * power(2, format.unit_bits)
+}
+
+pub spec fn denominator_of(number: Scientific) -> Int {
+  power(10, number.digits.size - 1 - number.exponent)
+}
+
 // How far a float is from the number `numerator / denominator`, times that denominator.
 spec fn miss_of(format: Format, numerator: Int, denominator: Int, bits: Int) -> Int {
   (numerator - denominator * float_units(format, bits)).abs()
@@ -23,9 +33,7 @@ spec fn miss_of(format: Format, numerator: Int, denominator: Int, bits: Int) -> 
 
 // How far a float is from a decimal, times a factor that's the same for every float.
 pub spec fn miss(format: Format, number: Scientific, bits: Int) -> Int {
-  scale = number.exponent - (number.digits.size - 1)
-  numerator = value_of_digits(number.digits, 10) * power(10, scale) * power(2, format.unit_bits)
-  miss_of(format, numerator, power(10, -scale), bits)
+  miss_of(format, numerator_of(format, number), denominator_of(number), bits)
 }
 
 pub spec fn is_nearest(format: Format, number: Scientific, bits: Int) -> Bool {
@@ -81,7 +89,7 @@ fn measure_miss(format: Format, numerator: Integer, denominator: Integer, bits: 
 }
 
 // A later bit pattern is a larger float, even where the exponent changes.
-proof fn floats_ascend(format: Format, low: Int, high: Int) {
+pub proof fn floats_ascend(format: Format, low: Int, high: Int) {
   require 0 <= low < high
   claim float_units(format, low) < float_units(format, high)
   decreases high - low
@@ -96,7 +104,7 @@ proof fn middle_is_nearer(format: Format, number: Scientific, low: Int, middle: 
 
   floats_ascend(format, low, middle)
   floats_ascend(format, middle, high)
-  denominator = power(10, -(number.exponent - (number.digits.size - 1)))
+  denominator = denominator_of(number)
 
   // Both gaps keep their direction when they're scaled by the denominator.
   prove denominator * float_units(format, low) < denominator * float_units(format, middle)

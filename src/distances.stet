@@ -54,7 +54,7 @@ pub fn floor_log2(top: Nat, bottom: Nat) -> Int {
 
 pub fn Distance.new(take gap: Nat, take midpoint: Nat) -> Distance {
   require not gap.is_zero(), gap.compare(midpoint) <= 0
-  claim result.is_ratio(gap.value(), midpoint.value())
+  claim result.gap.value() == gap.value() and result.midpoint.value() == midpoint.value()
 
   whole_bits = floor_log2(midpoint, gap)
   extra = leading_bits - whole_bits

@@ -1,0 +1,74 @@
+part of midpoints
+
+// A decimal is under just the floats that come after its gap. So it's in only one gap.
+pub proof fn gap_splits_floats(format: Format, number: Scientific, below: Int, bits: Int) {
+  require is_in_gap(format, number, below), bits >= 0
+  claim is_under(format, number, bits) == (bits > below)
+
+  denominator = denominator_of(number)
+  if bits < below {
+    confirm.floats_ascend(format, bits, below)
+    mul_monotonic(float_units(format, bits), float_units(format, below), denominator)
+  } else if bits > below + 1 {
+    confirm.floats_ascend(format, below + 1, bits)
+    mul_monotonic(float_units(format, below + 1), float_units(format, bits), denominator)
+  }
+}
+
+// The floats of one shift are evenly spaced, up to and including the next power of two.
+proof fn evenly_spaced(format: Format, shift: Int, significand: Int) {
+  spec size = format.binade_size()
+
+  require shift >= 0, 0 <= significand <= 2 * size, shift == 0 or significand >= size
+
+  claim float_units(format, shift * size + significand) == significand * power(2, shift)
+
+  bits = shift * size + significand
+  if significand == 2 * size {
+    big.division_is_unique(bits, size, shift + 2, 0)
+  } else if significand >= size {
+    big.division_is_unique(bits, size, shift + 1, significand - size)
+  }
+}
+
+// If a decimal is `position / half_gap` half gaps, the quotient tells its gap and its midpoint.
+pub proof fn division_finds_gap(
+  format: Format,
+  number: Scientific,
+  shift: Int,
+  position: Int,
+  half_gap: Int,
+) {
+  spec value = numerator_of(format, number)
+  spec width = denominator_of(number) * power(2, shift)
+
+  require shift >= 0, position >= 0, half_gap > 0, position * width == 2 * value * half_gap
+  require value < 2 * format.binade_size() * width
+  require shift == 0 or format.binade_size() * width <= value
+
+  spec gaps = position / half_gap / 2
+  spec below = shift * format.binade_size() + gaps
+  spec middle = half_gap * (2 * gaps + 1)
+  claim is_in_gap(format, number, below) and midpoint(format, number, below) > 0
+  claim (position - middle).sign() == offset(format, number, below).sign()
+  claim (position - middle).abs() * midpoint(format, number, below)
+    == offset(format, number, below).abs() * middle
+
+  big.at_most_quotient(2 * gaps, position, half_gap)
+  big.at_most_quotient(2 * gaps + 2, position, half_gap)
+  ratios.compare_alike(position, half_gap, 2 * value, width, 2 * gaps, 1)
+  ratios.compare_alike(position, half_gap, 2 * value, width, 2 * gaps + 1, 1)
+  ratios.compare_alike(position, half_gap, 2 * value, width, 2 * gaps + 2, 1)
+  prove gaps * width <= value < (gaps + 1) * width
+
+  scaling_keeps_order(gaps, 2 * format.binade_size(), width)
+  scaling_keeps_order(gaps + 1, format.binade_size(), width)
+  evenly_spaced(format, shift, gaps)
+  evenly_spaced(format, shift, gaps + 1)
+  prove denominator_of(number) * float_units(format, below) == gaps * width
+  prove denominator_of(number) * float_units(format, below + 1) == (gaps + 1) * width
+  prove midpoint(format, number, below) == (2 * gaps + 1) * width
+  big.multiply_both_sides(2 * gaps + 1, position * width, 2 * value * half_gap)
+  prove (position - middle) * midpoint(format, number, below)
+    == offset(format, number, below) * middle
+}
