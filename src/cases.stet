@@ -5,7 +5,10 @@ import ./decimals { Scientific }
 import ./distances { Distance }
 import ./floats { Format }
 import ./midpoints
+import ./proofs/ratios
 import ./scales { Scale }
+
+part proofs/cases
 
 pub table Kind | label: Str {
   tie          | "tie"
@@ -48,6 +51,19 @@ pub spec fn is_measured(
         offset != 0 and near.is_ratio(offset.abs(), midpoints.midpoint(format, number, below))
       none => offset == 0
     }
+}
+
+// A case's true relative distance is `gap / midpoint`. Neither reads the stored distance.
+pub spec fn Case.gap(self) -> Int {
+  midpoints.offset(@format, @number, midpoints.float_below(@format, @number, @bits)).abs()
+}
+
+pub spec fn Case.midpoint(self) -> Int {
+  midpoints.midpoint(@format, @number, midpoints.float_below(@format, @number, @bits))
+}
+
+pub spec fn Case.is_closer(self, other: Case) -> Bool {
+  @gap() * other.midpoint() < other.gap() * @midpoint()
 }
 
 // What division says about a decimal, before it's confirmed.
@@ -112,6 +128,11 @@ fn propose(format: Format, number: Scientific) -> Proposal? {
 
 // The closer case comes first, and of two that are equally close, the smaller decimal.
 pub fn Case.ranks_before(self, other: Case) -> Bool {
+  claim result
+    == (@is_closer(other) or (not other.is_closer(self) and @number.is_less(other.number)))
+
+  proof stored_distances_decide(self, other)
+  proof stored_distances_decide(other, self)
   order = match (@distance, other.distance) {
     (some(own), some(theirs)) => own.compare(theirs)
     (none, some(_)) => -1
@@ -120,6 +141,7 @@ pub fn Case.ranks_before(self, other: Case) -> Bool {
   }
 
   if order != 0 { return order < 0 }
+  proof decimals.spelling_gives_order(@number, other.number)
   (@number.exponent, @number.digits[..]) < (other.number.exponent, other.number.digits[..])
 }
 

@@ -1,5 +1,7 @@
 // Positive decimal numbers in scientific notation.
-import big { Nat }
+import big { Nat, power }
+
+part proofs/decimals
 
 pub type Digits = Text where is_significand(it)
 
@@ -21,6 +23,13 @@ pub fn Scientific.significand(self) -> Nat {
 
 // The number is `significand * 10^scale`.
 pub fn Scientific.scale(self) -> Int { Int(@exponent) - (@digits.size - 1) }
+
+// Compares the two values. A power is 1 unless its exponent is positive.
+pub spec fn Scientific.is_less(self, other: Scientific) -> Bool {
+  places = (@exponent - @digits.size) - (other.exponent - other.digits.size)
+  value_of_digits(@digits, 10) * power(10, places)
+    < value_of_digits(other.digits, 10) * power(10, -places)
+}
 
 pub Scientific is Shown {
   fn text(self) -> Text {

@@ -24,6 +24,10 @@ pub spec fn Distance.is_ratio(self, gap: Int, midpoint: Int) -> Bool {
   midpoint > 0 and @gap.value() * midpoint == gap * @midpoint.value()
 }
 
+pub spec fn Distance.is_less(self, other: Distance) -> Bool {
+  @gap.value() * other.midpoint.value() < other.gap.value() * @midpoint.value()
+}
+
 // An error of `midpoint / 2^bits` is less than the gap, and with one bit fewer it isn't.
 pub spec fn is_precision(bits: Int, gap: Int, midpoint: Int) -> Bool {
   bits >= 1 and gap * power(2, bits - 1) <= midpoint < gap * power(2, bits)
@@ -67,8 +71,7 @@ pub fn Distance.new(take gap: Nat, take midpoint: Nat) -> Distance {
 // Returns -1, 0 or 1 as this distance is less than, equal to or greater than the other.
 pub fn Distance.compare(self, other: Distance) -> Int {
   // The shortcut never disagrees with the exact fractions.
-  claim result
-    == (@gap.value() * other.midpoint.value() - other.gap.value() * @midpoint.value()).sign()
+  claim result == if @is_less(other) { -1 } else if other.is_less(self) { 1 } else { 0 }
 
   own_key = (@precision, @leading)
   other_key = (other.precision, other.leading)

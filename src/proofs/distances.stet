@@ -72,3 +72,19 @@ proof fn larger_key_is_closer(near: Distance, far: Distance) {
     ratios.ordered_through(a, b, near.leading * whole, one, c, d)
   }
 }
+
+// Two distances are in the order of any fractions that they equal.
+pub proof fn ratios_give_order(near: Distance, a: Int, b: Int, far: Distance, c: Int, d: Int) {
+  require near.is_ratio(a, b), far.is_ratio(c, d)
+  claim near.is_less(far) == (a * d < c * b)
+
+  ratios.compare_alike(
+    near.gap.value(),
+    near.midpoint.value(),
+    a,
+    b,
+    far.gap.value(),
+    far.midpoint.value(),
+  )
+  ratios.compare_alike(far.gap.value(), far.midpoint.value(), c, d, a, b)
+}

@@ -72,3 +72,11 @@ pub proof fn division_finds_gap(
   prove (position - middle) * midpoint(format, number, below)
     == offset(format, number, below) * middle
 }
+
+pub proof fn midpoint_is_positive(format: Format, number: Scientific, below: Int) {
+  require below >= 0
+  claim midpoint(format, number, below) > 0
+
+  confirm.floats_ascend(format, 0, below + 1)
+  if below > 0 { confirm.floats_ascend(format, 0, below) }
+}
