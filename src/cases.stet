@@ -127,9 +127,12 @@ fn propose(format: Format, number: Scientific) -> Proposal? {
 }
 
 // The closer case comes first, and of two that are equally close, the smaller decimal.
+pub spec fn Case.outranks(self, other: Case) -> Bool {
+  @is_closer(other) or (not other.is_closer(self) and @number.is_less(other.number))
+}
+
 pub fn Case.ranks_before(self, other: Case) -> Bool {
-  claim result
-    == (@is_closer(other) or (not other.is_closer(self) and @number.is_less(other.number)))
+  claim result == @outranks(other)
 
   proof stored_distances_decide(self, other)
   proof stored_distances_decide(other, self)

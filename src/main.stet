@@ -54,13 +54,21 @@ fn Generate.targets(self) -> List<Target> {
 }
 
 fn run_generate(options: Generate) -> u8 {
-  suite = generate.suite(options.targets(), options.count, options.ties)
+  print_suite(generate.suite(options.targets(), options.count, options.ties))
+  0
+}
+
+fn print_suite(suite: generate.Suite) {
+  // The cases are printed in the order of their ranking, and nothing else follows the header.
+  claim if succeeds {
+    io.printed()
+      == generate.header.bytes + suite.ranking.flat_map(at => generate.line(suite.cases[at]).bytes)
+  }
+
   io.with_stdout(add => {
     add(generate.header)
-    for case in suite { add(generate.line(case)) }
+    for at in suite.ranking { add(generate.line(suite.cases[at])) }
   })
-
-  0
 }
 
 // Names the line in any problem that `handle` finds. Standard input is read if there's no path.
