@@ -4,7 +4,7 @@
 // `j * half_gap` for an odd j. Their relative distance depends only on the fraction j / d, and
 // grows as that moves away from `step / half_gap`. So a walk along the fractions meets the decimals
 // on one side of their midpoints from the hardest to the easiest, and merging the walks skips none.
-import big { Nat }
+import big { Nat, power }
 import ./cases { Case }
 import ./decimals { Digits, Scientific }
 import ./farey { Fraction, Walk, quotient }
@@ -16,6 +16,18 @@ pub type DigitCount = i32 where it >= 1
 pub data Target { format: Format, exponent: i32, digit_count: DigitCount }
   where format.min_exponent <= exponent <= format.max_exponent
 
+// The case has the format, the exponent and the digit count that were asked for.
+pub spec fn Target.matches(self, case: Case) -> Bool {
+  case.format == @format
+    and case.number.exponent == @exponent
+    and case.number.digits.size == @digit_count
+}
+
+// Every number from `first` to `last` has the target's digit count.
+spec fn Target.covers(self, first: Int, last: Int) -> Bool {
+  power(10, @digit_count - 1) <= first and last < power(10, @digit_count)
+}
+
 // A target's significands from `first` to `last`, among which the floats are evenly spaced.
 data Band { grid: Grid, first: Nat, last: Nat }
 
@@ -24,13 +36,26 @@ data Band { grid: Grid, first: Nat, last: Nat }
 data Multiples { next: Nat, stride: Nat, last: Nat }
 
 // The near misses on one side of a band's midpoints, from the hardest.
-data Side { band: Band, walk: Walk, multiples: Multiples? }
+type Side { band: Band, walk: Walk, multiples: Multiples? }
+  claim if @multiples is some(multiples) {
+    @band.covers(multiples.next.value(), multiples.last.value())
+  }
+
+spec fn Band.covers(self, first: Int, last: Int) -> Bool {
+  @first.value() <= first and last <= @last.value()
+}
 
 // The `count` closest decimals that are neither a midpoint nor a float, in order of rank, or all of
 // them if there are fewer.
 pub fn near_misses(target: Target, count: Size) -> List<Case> {
+  claim result.size <= count and every case in result { target.matches(case) }
+
   var sides = List<Side>()
   for band in target.bands() {
+    invariant every side in sides {
+      target.covers(side.band.first.value(), side.band.last.value())
+    }
+
     // With a half gap of 1, every decimal is a midpoint or a float.
     if band.grid.half_gap == one() { continue }
     for walk in farey.walks_from(band.grid.step, band.grid.half_gap, band.last) {
@@ -40,10 +65,23 @@ pub fn near_misses(target: Target, count: Size) -> List<Case> {
 
   var heads = Heap<(Case, Size)>(), found = List<Case>()
   for index, edit side in sides {
+    invariant every other in sides {
+      target.covers(other.band.first.value(), other.band.last.value())
+    }
+
+    invariant every head in heads.items() { target.matches(head.0) }
+
     if side.next() is some(digits) { heads.push((target.case(digits), index), head_first) }
   }
 
   while found.size < count and heads.pop(head_first) is some((case, index)) {
+    invariant every side in sides {
+      target.covers(side.band.first.value(), side.band.last.value())
+    }
+
+    invariant every head in heads.items() { target.matches(head.0) }
+    invariant every listed in found { target.matches(listed) }
+
     found.push(case)
     if sides[index].next() is some(digits) { heads.push((target.case(digits), index), head_first) }
   }
@@ -53,6 +91,8 @@ pub fn near_misses(target: Target, count: Size) -> List<Case> {
 
 // The `count` smallest decimals that are exactly on a midpoint, or all of them if there are fewer.
 pub fn ties(target: Target, count: Size) -> List<Case> {
+  claim result.size <= count and every case in result { target.matches(case) }
+
   var found = List<Case>()
   for band in target.bands() {
     // The only fraction at no distance is `step / half_gap` itself.
@@ -69,26 +109,35 @@ pub fn ties(target: Target, count: Size) -> List<Case> {
 fn head_first(a: (Case, Size), b: (Case, Size)) -> Bool { a.0.ranks_before(b.0) }
 
 fn Target.case(self, take digits: Digits) -> Case {
-  if digits.size != @digit_count { panic("a significand has the wrong number of digits") }
+  proved require @covers(value_of_digits(digits, 10), value_of_digits(digits, 10))
+  claim @matches(result)
+
+  proof decimals.value_gives_size(digits, @digit_count)
   Case.of(@format, Scientific { digits, exponent: @exponent })
     else panic("a band lies within the format's range")
 }
 
 // Cuts the significands at each power of two, and leaves out those past the last gap.
 fn Target.bands(self) -> List<Band> {
+  claim every band in result { @covers(band.first.value(), band.last.value()) }
+
   scale = Scale(Int(@exponent) - (@digit_count - 1))
   var first = Nat.from_u64(10).pow(@digit_count - 1)
   highest = minus_one(first.mul(Nat.from_u64(10)))
+  spec lowest = first.value()
+  low_shift = scale.float_shift(@format, first)
   top_shift = @format.decode(@format.infinity() - 1).shift
 
   var bands = List<Band>()
-  for shift in scale.float_shift(@format, first)..=min(
-    scale.float_shift(@format, highest),
-    top_shift,
-  ) {
+  for shift in low_shift..=min(scale.float_shift(@format, highest), top_shift) {
+    invariant first.value() >= lowest
+    invariant every band in bands { @covers(band.first.value(), band.last.value()) }
+
     grid = scale.grid(@format, shift)
     power_of_two = grid.half_gap.shl(@format.fraction_bits + 2)
     last = lesser(quotient(minus_one(power_of_two), grid.step), highest)
+    proof scales.under_later_binades(scale, @format, lowest, low_shift, shift, grid)
+    proof big.at_most_quotient(lowest, power_of_two.value() - 1, grid.step.value())
     bands.push(Band { grid, first: replace(edit first, last.add(one())), last })
   }
 
@@ -96,6 +145,11 @@ fn Target.bands(self) -> List<Band> {
 }
 
 fn Side.next(edit self) -> Digits? {
+  claim identical(@band, old @band)
+  claim if result is some(digits) {
+    @band.covers(value_of_digits(digits, 10), value_of_digits(digits, 10))
+  }
+
   loop {
     if edit @multiples is some(multiples) and multiples.next_digits() is some(digits) {
       return digits
@@ -114,6 +168,8 @@ fn Band.is_out_of_reach(self, fraction: Fraction) -> Bool {
 }
 
 fn Band.near_multiples(self, fraction: Fraction) -> Multiples? {
+  claim if result is some(found) { @covers(found.next.value(), found.last.value()) }
+
   if not fraction.has_odd_numerator or fraction.residue.is_zero() { return none }
 
   // A multiple that's half a gap or more away is a float, or belongs to another midpoint.
@@ -122,18 +178,30 @@ fn Band.near_multiples(self, fraction: Fraction) -> Multiples? {
 }
 
 fn Band.odd_multiples(self, base: Nat, take last: Nat) -> Multiples? {
+  proved require last.value() <= @last.value()
+  claim if result is some(found) { @covers(found.next.value(), found.last.value()) }
+
   // Every multiple would end in 0, and there may be far too many to try.
   if quotient(base, Nat.from_u64(10)).mul(Nat.from_u64(10)) == base { return none }
 
   below = quotient(minus_one(@first), base)
   times = below.add(Nat.from_u64(if below.is_odd() { 2 } else { 1 }))
+  proof big.at_most_quotient(times.value(), @first.value() - 1, base.value())
   Multiples { next: base.mul(times), stride: base.shl(1), last }
 }
 
 // Passes over a significand that ends in 0, which is really a shorter one.
 fn Multiples.next_digits(edit self) -> Digits? {
+  claim identical(@last, old @last) and (old @next).value() <= @next.value()
+  claim if result is some(digits) {
+    (old @next).value() <= value_of_digits(digits, 10) <= @last.value()
+  }
+
   while @next.compare(@last) <= 0 {
+    invariant (old @next).value() <= @next.value()
+
     text = @next.decimal()
+    proof decimal_back(@next.value())
     @next = @next.add(@stride)
     if Digits.of(text) is some(digits) { return digits }
   }

@@ -89,3 +89,13 @@ proof fn tens_ascend(low: Int, high: Int) {
 
   if low < high { tens_ascend(low, high - 1) }
 }
+
+pub proof fn value_gives_size(digits: Digits, size: Int) {
+  require size >= 1, power(10, size - 1) <= value_of_digits(digits, 10) < power(10, size)
+  claim digits.size == size
+
+  fills_width(digits, digits.size)
+  if digits.size != size {
+    tens_ascend(min(size, digits.size), max(size, digits.size) - 1)
+  }
+}

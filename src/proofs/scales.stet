@@ -74,3 +74,37 @@ proof fn log_gives_shift(scale: Scale, format: Format, significand: Int, log: In
     low + 1 - scale.power - format.unit_bits,
   )
 }
+
+// A decimal is under the power of two that ends its own binade, and any later one.
+pub proof fn under_later_binades(
+  scale: Scale,
+  format: Format,
+  significand: Int,
+  own: Int,
+  shift: Int,
+  grid: Grid,
+) {
+  spec width = scale.denominator() * big.power(2, shift)
+
+  require 0 <= own <= shift, grid.half_gap.value() > 0
+  require significand * scale.numerator(format)
+    < 2 * format.binade_size() * scale.denominator() * big.power(2, own)
+  require grid.step.value() * width == grid.half_gap.value() * 2 * scale.numerator(format)
+
+  claim significand * grid.step.value()
+    < grid.half_gap.value() * big.power(2, format.fraction_bits + 2)
+
+  size = format.binade_size()
+  big.power_of_two_is_shift(format.fraction_bits + 2)
+  prove big.power(2, format.fraction_bits + 2) == 4 * size
+  big.power_of_two_is_monotonic(own, shift)
+  mul_monotonic(big.power(2, own), big.power(2, shift), 2 * size * scale.denominator())
+  ratios.compare_alike(
+    grid.step.value(),
+    grid.half_gap.value(),
+    2 * scale.numerator(format),
+    width,
+    4 * size,
+    significand,
+  )
+}
