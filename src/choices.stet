@@ -34,11 +34,26 @@ pub fn Choice.is_within(self, low: Int, high: Int) -> Bool {
   @spans.all(span => low <= span.low and span.high <= high)
 }
 
+pub spec fn Choice.has(self, number: Int) -> Bool {
+  any span in @spans { span.low <= number <= span.high }
+}
+
 // Each number once, however many spans have it.
 pub fn Choice.numbers(self) -> List<i32> {
+  claim every number: i32 { result.has(number) == @has(number) }
+
   var numbers = Set<i32>()
-  for span in @spans {
-    for number in span.low..=span.high { numbers.add(number) }
+  for at, span in @spans {
+    invariant every n: i32 {
+      numbers.has(n) == any done in @spans[..at] { done.low <= n <= done.high }
+    }
+
+    spec earlier = numbers
+    for number in span.low..=span.high {
+      invariant every n: i32 { numbers.has(n) == (earlier.has(n) or span.low <= n < number) }
+
+      numbers.add(number)
+    }
   }
 
   numbers.keys()

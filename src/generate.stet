@@ -30,13 +30,27 @@ pub spec fn can_compare(found: [Case]) -> Bool {
 
 // The cases of all the targets in one ranking, so any first part of it has the hardest.
 pub fn suite(targets: [Target], near_count: Size, tie_count: Size) -> Suite {
-  groups = parallel.map(targets, target => {
-    search.ties(target, tie_count) + search.near_misses(target, near_count)
-  })
+  // Every case is one that was asked for, and none that the search found is dropped.
+  claim every case in result.cases {
+    any target in targets { target.matches(case) }
+  }
+
+  claim identical(
+    result.cases,
+    targets.flat_map(target => cases_for(target, near_count, tie_count)),
+  )
+
+  groups = parallel.map(targets, target => cases_for(target, near_count, tie_count))
 
   var found = List<Case>()
   for group in take groups { found.append(group) }
   rank(found)
+}
+
+fn cases_for(target: Target, near_count: Size, tie_count: Size) -> List<Case> {
+  claim every case in result { target.matches(case) }
+
+  search.ties(target, tie_count) + search.near_misses(target, near_count)
 }
 
 fn rank(take found: List<Case>) -> Suite {

@@ -36,6 +36,26 @@ Generate is cli.Cli {
 type Refusal { message: Text }
 
 fn Generate.targets(self) -> List<Target> {
+  // Nothing is searched that the options didn't ask for.
+  claim if succeeds {
+    every target in result {
+      target.format == @format
+        and (if @exponents is some(chosen) { chosen.has(target.exponent) })
+        and (if @digits is some(chosen) { chosen.has(target.digit_count) })
+    }
+  }
+
+  // Each chosen exponent is searched at each chosen digit count.
+  claim if succeeds and @exponents is some(powers) and @digits is some(lengths) {
+    every power: i32 {
+      every length: i32 {
+        if powers.has(power) and lengths.has(length) {
+          any target in result { target.exponent == power and target.digit_count == length }
+        }
+      }
+    }
+  }
+
   (low, high) = (@format.min_exponent, @format.max_exponent)
   exponents = @exponents else Choice.between(i32(low), i32(high))
   if not exponents.is_within(low, high) {
