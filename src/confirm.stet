@@ -46,6 +46,13 @@ pub spec fn has_rival(format: Format, number: Scientific, bits: Int) -> Bool {
   }
 }
 
+// What IEEE 754 asks of a parser: the nearest float, and of two that are as near, the even one.
+pub spec fn is_rounding(format: Format, number: Scientific, bits: Int) -> Bool {
+  0 <= bits <= format.infinity()
+    and is_nearest(format, number, bits)
+    and (bits % 2 == 0 or not has_rival(format, number, bits))
+}
+
 pub fn judge(format: Format, number: Scientific, bits: Int) -> Verdict {
   require 0 <= bits <= format.infinity()
   claim (result == :nearest)
@@ -135,4 +142,12 @@ proof fn neighbors_decide(format: Format, number: Scientific, bits: Int) {
       middle_is_nearer(format, number, bits, bits + 1, other)
     }
   }
+}
+
+// A decimal has only one correct rounding, since a nearer float lies between any two even ones.
+pub proof fn rounding_is_unique(format: Format, number: Scientific, a: Int, b: Int) {
+  claim if is_rounding(format, number, a) and is_rounding(format, number, b) { a == b }
+
+  (low, high) = (min(a, b), max(a, b))
+  if 0 <= low < high - 1 { middle_is_nearer(format, number, low, low + 1, high) }
 }

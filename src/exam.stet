@@ -59,21 +59,24 @@ fn parse_bits(format: Format, text: Str) -> u64? {
   Nat.parse_radix(text.trim_prefix("0x"), 16, format.hex_digits())?.to_u64()
 }
 
-fn Question.is_passed(self) -> Bool { @answer is :bits(bits) and bits == @case.bits }
+// This goes by the decimal alone, and not by the bits that the case expects.
+spec fn Question.is_right(self) -> Bool {
+  @answer is :bits(bits) and confirm.is_rounding(@case.format, @case.number, bits)
+}
+
+fn Question.is_passed(self) -> Bool {
+  claim result == @is_right()
+
+  :bits(bits) = @answer else return false
+  proof confirm.rounding_is_unique(@case.format, @case.number, bits, @case.bits)
+  bits == @case.bits
+}
 
 pub fn Exam.is_empty(self) -> Bool { @questions.is_empty() }
 
 pub fn Exam.is_passed(self) -> Bool {
-  // A parser passes only if it answered every case with a nearest float, and every tie with the
-  // even one.
-  claim if result {
-    every _, question in @questions {
-      question.answer is :bits(bits)
-        and confirm.is_nearest(question.case.format, question.case.number, bits)
-        and (bits % 2 == 0
-          or not confirm.has_rival(question.case.format, question.case.number, bits))
-    }
-  }
+  // A parser passes if it rounded every case correctly, and never otherwise.
+  claim result == every _, question in @questions { question.is_right() }
 
   @questions.all((_, question) => question.is_passed())
 }
