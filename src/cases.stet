@@ -148,6 +148,18 @@ pub fn Case.ranks_before(self, other: Case) -> Bool {
   (@number.exponent, @number.digits[..]) < (other.number.exponent, other.number.digits[..])
 }
 
+// The bits that a parser needs to tell which side of its midpoint the decimal is on. No number of
+// them is enough for a tie.
+pub fn Case.precision(self) -> Int? {
+  claim (result is none) == (@gap() == 0)
+  claim if result is some(bits) { distances.is_precision(bits, @gap(), @midpoint()) }
+
+  proof stored_distance_is_true(self)
+  distance = try @distance
+  proof distances.ratio_gives_precision(distance, @gap(), @midpoint())
+  distance.precision
+}
+
 pub fn Case.hardness_text(self) -> Text {
   if @distance is some(distance) { distance.hardness().to_fixed(2) } else { "inf" }
 }

@@ -88,3 +88,13 @@ pub proof fn ratios_give_order(near: Distance, a: Int, b: Int, far: Distance, c:
   )
   ratios.compare_alike(far.gap.value(), far.midpoint.value(), c, d, a, b)
 }
+
+// The precision doesn't depend on the terms that the fraction is in.
+pub proof fn ratio_gives_precision(distance: Distance, gap: Int, midpoint: Int) {
+  require distance.is_ratio(gap, midpoint)
+  claim is_precision(distance.precision, gap, midpoint)
+
+  (a, b) = (distance.gap.value(), distance.midpoint.value())
+  ratios.compare_alike(a, b, gap, midpoint, 1, power(2, distance.precision - 1))
+  ratios.compare_alike(a, b, gap, midpoint, 1, power(2, distance.precision))
+}
