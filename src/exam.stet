@@ -27,6 +27,13 @@ pub fn Exam.new() -> Exam { Exam {} }
 
 // The case is worked out again from its decimal, so a damaged file can't blame a correct parser.
 pub fn Exam.read_case(edit self, line: Str) {
+  // No case is skipped or replaced, and none starts out with an answer.
+  claim if succeeds and not is_ignored(line) { @questions.size == old @questions.size + 1 }
+  claim every text, question in old @questions { @questions.get(text) == question }
+  claim every text, question in @questions {
+    (old @questions).has(text) or question.answer == :missing
+  }
+
   if is_ignored(line) { return }
   [text, hex, ..] = line.words().list() else fail Problem.not_a_case
   number = decimals.parse(text) else fail Problem.not_a_case
@@ -41,6 +48,15 @@ pub fn Exam.read_case(edit self, line: Str) {
 }
 
 pub fn Exam.read_answer(edit self, line: Str) {
+  // A line can only fill in the missing answer of the decimal that it names.
+  claim @questions.size == old @questions.size
+  claim every text, earlier in old @questions {
+    @questions.get(text) is some(now)
+      and now.case == earlier.case
+      and (now.answer == earlier.answer
+        or (earlier.answer == :missing and line.word_list().first() is some(word) and word == text))
+  }
+
   if is_ignored(line) { return }
   words = line.words().list()
   edit question = @questions.get(words[0]) else fail Problem.unknown_case

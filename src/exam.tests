@@ -65,3 +65,26 @@ test "refuses answers that don't match the cases" {
   expect marked(case_lines, "1e24 0") fails :unknown_case
   expect marked(case_lines, "1e23 0\n1e23 44b52d02c7e14af6") fails :repeated_answer
 }
+
+test "a line of one character is skipped or refused" {
+  character = Char(u8(each(0..128)))
+  var exam = marked(case_lines, "")
+  if character is ' ' | '\t' | '\n' | '\r' | '\u{c}' | '#' {
+    exam.read_case("{character}")
+    exam.read_answer("{character}")
+  } else {
+    expect exam.read_case("{character}") fails :not_a_case
+    expect exam.read_answer("{character}") fails :unknown_case
+  }
+
+  expect exam.report().ends_with("# 4 of 4 cases failed\n")
+}
+
+test "the easiest miss is one that failed, and not an easier one that passed" {
+  answers = "4.2043939226778087e-300 01c68674e88d802c\n3e-300 01c01297d23ab683\n7.038531e-26 NaN"
+  expect marked(case_lines, answers)
+    .report()
+    .ends_with(
+      "# 3 of 4 cases failed\n# the easiest near miss that was rounded wrongly demanded 111 bits\n"
+    )
+}
