@@ -93,6 +93,12 @@ fn propose(format: Format, number: Scientific) -> Proposal? {
     is_measured(format, number, found.bits, found.kind, found.distance)
   }
 
+  // The bits are right even before they're confirmed, so that never stops a run.
+  claim if result is some(found) {
+    confirm.is_rounding(format, number, found.bits)
+      and (found.kind == :tie) == confirm.has_rival(format, number, found.bits)
+  }
+
   scale = Scale(number.scale())
   significand = number.significand()
   shift = scale.float_shift(format, significand)
@@ -106,6 +112,7 @@ fn propose(format: Format, number: Scientific) -> Proposal? {
   proof midpoints.gap_splits_floats(format, number, below, format.infinity())
   if below >= format.infinity() { return none }
 
+  proof midpoints.side_gives_nearest(format, number, below)
   midpoint = grid.half_gap.mul(Nat.from_u64(half_gaps | 1))
   prove (half_gaps | 1) == 2 * (half_gaps / 2) + 1
   prove midpoint.value() == grid.half_gap.value() * (2 * (half_gaps / 2) + 1)

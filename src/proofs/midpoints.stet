@@ -80,3 +80,40 @@ pub proof fn midpoint_is_positive(format: Format, number: Scientific, below: Int
   confirm.floats_ascend(format, 0, below + 1)
   if below > 0 { confirm.floats_ascend(format, 0, below) }
 }
+
+// The nearest float is the one on the decimal's own side of its midpoint.
+pub proof fn side_gives_nearest(format: Format, number: Scientific, below: Int) {
+  require is_in_gap(format, number, below), below < format.infinity()
+
+  spec side = offset(format, number, below)
+  claim if side <= 0 {
+    confirm.is_nearest(format, number, below)
+      and confirm.has_rival(format, number, below) == (side == 0)
+  }
+
+  claim if side >= 0 {
+    confirm.is_nearest(format, number, below + 1)
+      and confirm.has_rival(format, number, below + 1) == (side == 0)
+  }
+
+  (down, up) = (confirm.miss(format, number, below), confirm.miss(format, number, below + 1))
+  prove side == down - up
+  prove every other in 0..=format.infinity() {
+    other == below or other == below + 1 or confirm.miss(format, number, other) > min(down, up)
+  } by {
+    others_are_farther(format, number, below, other)
+  }
+}
+
+proof fn others_are_farther(format: Format, number: Scientific, below: Int, other: Int) {
+  require is_in_gap(format, number, below), other >= 0
+
+  spec edge = if other <= below { below } else { below + 1 }
+  claim other == edge or confirm.miss(format, number, other) > confirm.miss(format, number, edge)
+
+  if other != edge {
+    confirm.floats_ascend(format, min(other, edge), max(other, edge))
+  }
+
+  scaling_keeps_order(float_units(format, other), float_units(format, edge), denominator_of(number))
+}
