@@ -5,7 +5,6 @@ import ./decimals { Scientific }
 import ./distances { Distance }
 import ./floats { Format }
 import ./midpoints
-import ./proofs/ratios
 import ./scales { Scale }
 
 part proofs/cases
@@ -116,7 +115,6 @@ fn propose(format: Format, number: Scientific) -> Proposal? {
   midpoint = grid.half_gap.mul(Nat.from_u64(half_gaps | 1))
   prove (half_gaps | 1) == 2 * (half_gaps / 2) + 1
   prove midpoint.value() == grid.half_gap.value() * (2 * (half_gaps / 2) + 1)
-  prove position == grid.half_gap.value() * half_gaps + division.remainder.value()
   prove position - midpoint.value()
     == division.remainder.value() - if half_gaps % 2 == 0 { grid.half_gap.value() } else { 0 }
   if half_gaps % 2 == 0 {
@@ -161,7 +159,6 @@ pub fn Case.precision(self) -> Int? {
   claim (result is none) == (@gap() == 0)
   claim if result is some(bits) { distances.is_precision(bits, @gap(), @midpoint()) }
 
-  proof stored_distance_is_true(self)
   distance = try @distance
   proof distances.ratio_gives_precision(distance, @gap(), @midpoint())
   distance.precision

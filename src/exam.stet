@@ -118,9 +118,6 @@ pub fn Exam.report(self) -> Text {
     invariant done == @questions.size - _rest.size()
     invariant report == header.bytes + failure_rows(@questions.values()[..done])
 
-    prove identical(question, @questions.values()[done])
-    prove failure_rows(@questions.values()[..done + 1])
-      == failure_rows(@questions.values()[..done]) + failure_rows([question])
     spec done += 1
     if not question.is_passed() { report.add(question.row()) }
   }

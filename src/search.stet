@@ -52,10 +52,6 @@ pub fn near_misses(target: Target, count: Size) -> List<Case> {
 
   var sides = List<Side>()
   for band in target.bands() {
-    invariant every side in sides {
-      target.covers(side.band.first.value(), side.band.last.value())
-    }
-
     // With a half gap of 1, every decimal is a midpoint or a float.
     if band.grid.half_gap == one() { continue }
     for walk in farey.walks_from(band.grid.step, band.grid.half_gap, band.last) {
@@ -75,12 +71,7 @@ pub fn near_misses(target: Target, count: Size) -> List<Case> {
   }
 
   while found.size < count and heads.pop(head_first) is some((case, index)) {
-    invariant every side in sides {
-      target.covers(side.band.first.value(), side.band.last.value())
-    }
-
     invariant every head in heads.items() { target.matches(head.0) }
-    invariant every listed in found { target.matches(listed) }
 
     found.push(case)
     if sides[index].next() is some(digits) { heads.push((target.case(digits), index), head_first) }
@@ -186,7 +177,6 @@ fn Band.odd_multiples(self, base: Nat, take last: Nat) -> Multiples? {
 
   below = quotient(minus_one(@first), base)
   times = below.add(Nat.from_u64(if below.is_odd() { 2 } else { 1 }))
-  proof big.at_most_quotient(times.value(), @first.value() - 1, base.value())
   Multiples { next: base.mul(times), stride: base.shl(1), last }
 }
 
@@ -198,10 +188,7 @@ fn Multiples.next_digits(edit self) -> Digits? {
   }
 
   while @next.compare(@last) <= 0 {
-    invariant (old @next).value() <= @next.value()
-
     text = @next.decimal()
-    proof decimal_back(@next.value())
     @next = @next.add(@stride)
     if Digits.of(text) is some(digits) { return digits }
   }

@@ -16,10 +16,7 @@ proof fn first_digit_splits(digits: [u8]) {
   claim value_of_digits(digits[1..], 10) < power(10, digits.size - 1)
   decreases digits.size
 
-  if digits.size > 1 {
-    first_digit_splits(digits[..digits.size - 1])
-    prove digits[1..][..digits.size - 2] == digits[..digits.size - 1][1..]
-  }
+  if digits.size > 1 { first_digit_splits(digits[..digits.size - 1]) }
 }
 
 proof fn first_place_splits(digits: [u8], width: Int) {
@@ -28,10 +25,8 @@ proof fn first_place_splits(digits: [u8], width: Int) {
     == (digits[0] - '0') * power(10, width - 1) + padded(digits[1..], width - 1)
   claim 0 <= padded(digits[1..], width - 1) < power(10, width - 1)
 
-  zeros = power(10, width - digits.size)
   first_digit_splits(digits)
   big.exponents_add(10, digits.size - 1, width - digits.size)
-  scaling_keeps_order(value_of_digits(digits[1..], 10), power(10, digits.size - 1), zeros)
 }
 
 // Without zeros at their ends, digits that start in the same place sort as their values do.
@@ -45,23 +40,13 @@ proof fn text_gives_order(a: [u8], b: [u8], width: Int) {
   if a.size > 0 and b.size > 0 {
     first_place_splits(a, width)
     first_place_splits(b, width)
-    scaling_keeps_order(a[0] - '0', b[0] - '0', power(10, width - 1))
-    if a[0] == b[0] {
-      less_past(a, b, 1)
-      text_gives_order(a[1..], b[1..], width - 1)
-    }
-  } else if b.size > 0 {
-    prove value_of_digits(b, 10) > 0
+    if a[0] == b[0] { text_gives_order(a[1..], b[1..], width - 1) }
   }
 }
 
 proof fn fills_width(digits: [u8], width: Int) {
   require are_digits(digits), 0 < digits.size <= width, digits[0] != '0'
   claim power(10, width - 1) <= padded(digits, width) < power(10, width)
-
-  first_place_splits(digits, width)
-  mul_monotonic(1, digits[0] - '0', power(10, width - 1))
-  mul_monotonic(digits[0] - '0', 9, power(10, width - 1))
 }
 
 // Decimals sort by their exponents, and then by their digits as text.
@@ -72,7 +57,6 @@ pub proof fn spelling_gives_order(a: Scientific, b: Scientific) {
 
   places = (a.exponent - a.digits.size) - (b.exponent - b.digits.size)
   (a_width, b_width) = (a.digits.size + max(places, 0), b.digits.size + max(-places, 0))
-  prove a.is_less(b) == (padded(a.digits, a_width) < padded(b.digits, b_width))
   fills_width(a.digits, a_width)
   fills_width(b.digits, b_width)
   if a_width == b_width {

@@ -9,32 +9,22 @@ proof fn bit_sizes_bound_log(top: Int, bottom: Int) {
   (m, n) = (big.bit_size(top), big.bit_size(bottom))
   big.bit_size_lower_bound(top)
   big.bit_size_upper_bound(top)
-  big.bit_size_lower_bound(bottom)
-  big.bit_size_upper_bound(bottom)
 
   reaches_difference(top, bottom, m - 1, n)
-  product_grows(bottom, power(2, m - 1), power(2, n), top)
   reaches_difference(top, bottom, m, n - 1)
-  product_grows(top + 1, power(2, n - 1), power(2, m), bottom)
 }
 
 // An exponent of either sign can be written as any difference.
 pub proof fn reaches_difference(top: Int, bottom: Int, m: Int, n: Int) {
   require m >= 0, n >= 0
   claim reaches_power(top, bottom, m - n) == (bottom * power(2, m) <= top * power(2, n))
-
-  ratios.twos_cancel(m, n)
-  ratios.compare_alike(power(2, m), power(2, n), power(2, m - n), power(2, n - m), top, bottom)
 }
 
 pub proof fn reaches_lower_powers(top: Int, bottom: Int, low: Int, high: Int) {
   require top >= 0, bottom >= 0, low <= high
   claim if reaches_power(top, bottom, high) { reaches_power(top, bottom, low) }
 
-  big.power_of_two_is_monotonic(low, high)
   big.power_of_two_is_monotonic(-high, -low)
-  mul_monotonic(power(2, low), power(2, high), bottom)
-  mul_monotonic(power(2, -high), power(2, -low), top)
 }
 
 // A shift up and then down is one shift, by the difference.
@@ -47,7 +37,6 @@ proof fn shifts_combine(n: Int, up: Int, down: Int) {
     quotient_bound(n * power(2, up), power(2, down), n * power(2, up - down))
   } else {
     big.division_by_product(n * power(2, up), power(2, up), power(2, down - up))
-    quotient_bound(n * power(2, up), power(2, up), n)
   }
 }
 
@@ -61,32 +50,13 @@ proof fn larger_key_is_closer(near: Distance, far: Distance) {
   whole = power(2, near.precision - 1)
   if near.precision > far.precision {
     big.power_of_two_is_monotonic(far.precision, near.precision - 1)
-    mul_monotonic(power(2, far.precision), whole, b)
     ratios.ordered_through(a, b, whole, 1, c, d)
   } else if near.precision == far.precision and near.leading > far.leading {
     one = power(2, leading_bits)
     big.at_most_quotient(near.leading, a * one / whole, b)
-    big.at_most_quotient(near.leading * b, a * one, whole)
     big.at_most_quotient(near.leading, c * one / whole, d)
-    big.at_most_quotient(near.leading * d, c * one, whole)
     ratios.ordered_through(a, b, near.leading * whole, one, c, d)
   }
-}
-
-// Two distances are in the order of any fractions that they equal.
-pub proof fn ratios_give_order(near: Distance, a: Int, b: Int, far: Distance, c: Int, d: Int) {
-  require near.is_ratio(a, b), far.is_ratio(c, d)
-  claim near.is_less(far) == (a * d < c * b)
-
-  ratios.compare_alike(
-    near.gap.value(),
-    near.midpoint.value(),
-    a,
-    b,
-    far.gap.value(),
-    far.midpoint.value(),
-  )
-  ratios.compare_alike(far.gap.value(), far.midpoint.value(), c, d, a, b)
 }
 
 // The precision doesn't depend on the terms that the fraction is in.

@@ -5,13 +5,10 @@ pub proof fn gap_splits_floats(format: Format, number: Scientific, below: Int, b
   require is_in_gap(format, number, below), bits >= 0
   claim is_under(format, number, bits) == (bits > below)
 
-  denominator = denominator_of(number)
   if bits < below {
     confirm.floats_ascend(format, bits, below)
-    mul_monotonic(float_units(format, bits), float_units(format, below), denominator)
   } else if bits > below + 1 {
     confirm.floats_ascend(format, below + 1, bits)
-    mul_monotonic(float_units(format, below + 1), float_units(format, bits), denominator)
   }
 }
 
@@ -22,13 +19,6 @@ proof fn evenly_spaced(format: Format, shift: Int, significand: Int) {
   require shift >= 0, 0 <= significand <= 2 * size, shift == 0 or significand >= size
 
   claim float_units(format, shift * size + significand) == significand * power(2, shift)
-
-  bits = shift * size + significand
-  if significand == 2 * size {
-    big.division_is_unique(bits, size, shift + 2, 0)
-  } else if significand >= size {
-    big.division_is_unique(bits, size, shift + 1, significand - size)
-  }
 }
 
 // If a decimal is `position / half_gap` half gaps, the quotient tells its gap and its midpoint.
@@ -54,31 +44,19 @@ pub proof fn division_finds_gap(
   claim (position - middle).abs() * midpoint(format, number, below)
     == offset(format, number, below).abs() * middle
 
-  big.at_most_quotient(2 * gaps, position, half_gap)
   big.at_most_quotient(2 * gaps + 2, position, half_gap)
   ratios.compare_alike(position, half_gap, 2 * value, width, 2 * gaps, 1)
   ratios.compare_alike(position, half_gap, 2 * value, width, 2 * gaps + 1, 1)
   ratios.compare_alike(position, half_gap, 2 * value, width, 2 * gaps + 2, 1)
-  prove gaps * width <= value < (gaps + 1) * width
 
-  scaling_keeps_order(gaps, 2 * format.binade_size(), width)
+  // The decimal lies between two multiples of the gap's width, and those are neighboring floats.
+  prove gaps * width <= value < (gaps + 1) * width
   scaling_keeps_order(gaps + 1, format.binade_size(), width)
-  evenly_spaced(format, shift, gaps)
   evenly_spaced(format, shift, gaps + 1)
-  prove denominator_of(number) * float_units(format, below) == gaps * width
-  prove denominator_of(number) * float_units(format, below + 1) == (gaps + 1) * width
   prove midpoint(format, number, below) == (2 * gaps + 1) * width
   big.multiply_both_sides(2 * gaps + 1, position * width, 2 * value * half_gap)
   prove (position - middle) * midpoint(format, number, below)
     == offset(format, number, below) * middle
-}
-
-pub proof fn midpoint_is_positive(format: Format, number: Scientific, below: Int) {
-  require below >= 0
-  claim midpoint(format, number, below) > 0
-
-  confirm.floats_ascend(format, 0, below + 1)
-  if below > 0 { confirm.floats_ascend(format, 0, below) }
 }
 
 // The nearest float is the one on the decimal's own side of its midpoint.
@@ -97,7 +75,6 @@ pub proof fn side_gives_nearest(format: Format, number: Scientific, below: Int) 
   }
 
   (down, up) = (confirm.miss(format, number, below), confirm.miss(format, number, below + 1))
-  prove side == down - up
   prove every other in 0..=format.infinity() {
     other == below or other == below + 1 or confirm.miss(format, number, other) > min(down, up)
   } by {
@@ -114,6 +91,4 @@ proof fn others_are_farther(format: Format, number: Scientific, below: Int, othe
   if other != edge {
     confirm.floats_ascend(format, min(other, edge), max(other, edge))
   }
-
-  scaling_keeps_order(float_units(format, other), float_units(format, edge), denominator_of(number))
 }

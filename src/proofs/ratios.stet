@@ -6,26 +6,16 @@ pub proof fn compare_alike(a: Int, b: Int, c: Int, d: Int, x: Int, y: Int) {
   require b > 0, d > 0, a * d == c * b
   claim (a * y < x * b) == (c * y < x * d)
   claim (a * y > x * b) == (c * y > x * d)
-
-  big.multiply_both_sides(y, a * d, c * b)
-  scaling_keeps_order(a * y, x * b, d)
-  scaling_keeps_order(c * y, x * d, b)
 }
 
 // If a / b < x / y <= c / d, then a / b < c / d.
 pub proof fn ordered_through(a: Int, b: Int, x: Int, y: Int, c: Int, d: Int) {
   require b > 0, d > 0, y > 0, a * y < x * b, x * d <= c * y
   claim a * d < c * b
-
-  scaling_keeps_order(a * y, x * b, d)
-  scaling_keeps_order(x * d, c * y, b)
-  scaling_keeps_order(a * d, c * b, y)
 }
 
 // 2^m / 2^n is 2^(m - n), whichever is larger.
 pub proof fn twos_cancel(m: Int, n: Int) {
   require m >= 0, n >= 0
   claim power(2, m) * power(2, n - m) == power(2, m - n) * power(2, n)
-
-  if m >= n { big.exponents_add(2, m - n, n) } else { big.exponents_add(2, m, n - m) }
 }

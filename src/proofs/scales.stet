@@ -21,13 +21,6 @@ proof fn twos_and_fives(tens: Int, up: Int, down: Int) {
   big.exponents_add(2, max(tens, 0), up)
   big.exponents_add(2, max(-tens, 0), down)
   ratios.twos_cancel(m, n)
-  prove big.power(10, tens) * big.power(2, up) == big.power(5, tens) * big.power(2, m)
-  prove big.power(10, -tens) * big.power(2, down) == big.power(5, -tens) * big.power(2, n)
-  big.multiply_both_sides(
-    big.power(5, tens) * big.power(5, -tens),
-    big.power(2, m) * big.power(2, -twos),
-    big.power(2, twos) * big.power(2, n),
-  )
 }
 
 // A decimal reaches 2^n units just when its fives reach what's left of that after its twos.
@@ -63,8 +56,6 @@ proof fn log_gives_shift(scale: Scale, format: Format, significand: Int, log: In
   low = format.fraction_bits + shift
   big.power_of_two_is_shift(format.fraction_bits)
   big.exponents_add(2, format.fraction_bits, shift)
-  prove big.power(2, low) == format.binade_size() * big.power(2, shift)
-  prove big.power(2, low + 1) == 2 * format.binade_size() * big.power(2, shift)
   fives_decide(scale, format, significand, low)
   fives_decide(scale, format, significand, low + 1)
   distances.reaches_lower_powers(
@@ -95,16 +86,7 @@ pub proof fn under_later_binades(
     < grid.half_gap.value() * big.power(2, format.fraction_bits + 2)
 
   size = format.binade_size()
-  big.power_of_two_is_shift(format.fraction_bits + 2)
   prove big.power(2, format.fraction_bits + 2) == 4 * size
   big.power_of_two_is_monotonic(own, shift)
   mul_monotonic(big.power(2, own), big.power(2, shift), 2 * size * scale.denominator())
-  ratios.compare_alike(
-    grid.step.value(),
-    grid.half_gap.value(),
-    2 * scale.numerator(format),
-    width,
-    4 * size,
-    significand,
-  )
 }
