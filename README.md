@@ -57,16 +57,38 @@ option or file.
 
 ## How sure it is
 
-**Checked on every case, by a proved check.** Each bit pattern is compared with both neighboring
-floats in exact integers, and the program stops if that disagrees. It's proved that no case can be
-made unless its bits are nearest to its decimal among all the floats, and even on a tie, and that
-it's labeled a tie exactly when another float is as near. A case's digit count is also checked at
-run time, with no proof.
+**Proved of every case** (src/cases.stet, with the midpoint defined in src/midpoints.stet):
+- Its bits are nearest to its decimal among all the floats, and even on a tie. They're also compared
+  with both neighboring floats at run time, in exact integers.
+- It's a tie exactly when it's on its midpoint. Otherwise its kind is the side that it's on.
+- Its distance and its precision are the true ones, as they're defined above.
 
-**Proved.** Once the files are read, a parser passes only if every case has a correctly rounded
-answer.
+**Proved of `generate`** (src/generate.stet, src/search.stet and src/main.stet):
+- Each case has the format, one of the exponents and one of the digit counts that the options name.
+  No exponent and digit count gets more cases from a search than were asked for.
+- All that the search finds is printed, in order of true relative distance, with the smaller decimal
+  first at equal distances. This supposes that any two cases can be compared without a panic, such
+  as running out of memory.
 
-**Only tested.** The ranking, the hardness and the precision, that no harder decimal is left out,
-the formats' widths and ranges, and reading and writing the files. Short decimals are compared with
-a model that tries every one. Longer ones are compared with Python's fractions and its parser, and
-up to 100 digits with a search by another method (test/oracle.py).
+**Proved of `check`** (src/exam.stet):
+- Once the files are read, a parser passes if every case has a correctly rounded answer, and never
+  otherwise.
+- The report has a row for each case that failed and for no other, in the order of the cases. A row
+  begins with its decimal and ends with its precision, and the count of failures is right.
+- A case starts with no answer, and no later line removes or replaces it. A line of the answers can
+  only fill in the missing answer of the decimal that it names.
+
+The proofs are about runs that finish. They don't show that the search ends or that it never panics,
+and they take the claims of Stet's big integers and its sort as given.
+
+**Only tested:**
+- That the search leaves nothing out: no harder near miss, no smaller tie, and no fewer cases than
+  there are to list. Also that it lists no decimal twice, and none that's exactly a float. Short
+  decimals are compared with a model that tries every one. For longer ones, test/oracle.py searches
+  by other methods, at samples of the exponents: for near misses of up to 100 digits, and for ties
+  at every length that has any.
+- The hardness, the report's middle columns, and its line about the easiest near miss.
+- The formats' widths and ranges, which the proofs share with the code. The bits are compared with
+  Python's fractions and its parser.
+- Reading the options and their defaults, reading a line of either file, spelling a case's line, and
+  the way that each command joins these steps and chooses its exit code.
