@@ -65,7 +65,6 @@ option or file.
 
 **Proved of `generate`** (src/generate.stet, src/search.stet and src/main.stet):
 - Each case has the format, one of the exponents and one of the digit counts that the options name.
-  No exponent and digit count gets more cases from a search than were asked for.
 - All that the search finds is printed, in order of true relative distance, with the smaller decimal
   first at equal distances. This supposes that any two cases can be compared without a panic, such
   as running out of memory.
@@ -82,8 +81,8 @@ The proofs are about runs that finish. They don't show that the search ends or t
 and they take the claims of Stet's big integers and its sort as given.
 
 **Only tested:**
-- That the search leaves nothing out: no harder near miss, no smaller tie, and no fewer cases than
-  there are to list. Also that it lists no decimal twice, and none that's exactly a float. Short
+- That the search leaves out no harder near miss and no smaller tie, and lists as many of each as
+  were asked for. Also that it lists no decimal twice, and none that's exactly a float. Short
   decimals are compared with a model that tries every one. For longer ones, test/oracle.py searches
   by other methods, at samples of the exponents: for near misses of up to 100 digits, and for ties
   at every length that has any.
