@@ -20,6 +20,11 @@ test "passes right answers in any order and spelling" {
   expect exam.is_passed() and exam.report() == "# 0 of 4 cases failed\n"
 }
 
+test "passes a right answer in capitals, as C's %#X prints it" {
+  exam = marked("1e23 44b52d02c7e14af6", "1e23 0X44B52D02C7E14AF6")
+  expect exam.report() == "# 0 of 1 case failed\n"
+}
+
 test "reports each failure with the precision that it demanded" {
   answers = "1e23 44b52d02c7e14af7\n4.2043939226778087e-300 01c68674e88d802c\n7.038531e-26 15ae43fe"
   expect marked(case_lines, answers).report().lines() == [
