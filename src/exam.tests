@@ -25,6 +25,38 @@ test "passes a right answer in capitals, as C's %#X prints it" {
   expect exam.report() == "# 0 of 1 case failed\n"
 }
 
+// A way to print bits. Each bit of `capitals` puts one character in upper case.
+data Spelling { has_prefix: Bool, width: u8, capitals: u32 }
+
+fn Spelling.spell(self, format: Format, bits: u64) -> Text {
+  prefix = if @has_prefix { "0x" } else { "" }
+  plain = "{prefix}{bits.hex(Int(@width) % (format.hex_digits() + 1))}"
+  var text = ""
+  for at, byte in plain.bytes {
+    text.push(if (@capitals >> at) % 2 == 1 { byte.upper_ascii() } else { byte })
+  }
+
+  text
+}
+
+test "an answer is marked by its bits, however they're spelled" (
+  format: Format,
+  middle: u32,
+  steps: u16,
+  other_bits: u64,
+  spelling: Spelling,
+) {
+  exponent = format.min_exponent + Int(steps) % (format.max_exponent - format.min_exponent)
+  number = decimals.Scientific { digits: "3{middle}7", exponent: i32(exponent) }
+  case = Case.of(format, number) else panic("it's under the format's last exponent")
+  right = u64(case.bits)
+  answer = each(right, other_bits >> (64 - 4 * format.hex_digits()))
+
+  exam = marked("{number} {format.hex(right)}", "{number} {spelling.spell(format, answer)}")
+  expect exam.is_passed() == (answer == right)
+  expect answer == right or exam.report().contains("\t{format.hex(right)}\t{format.hex(answer)}\t")
+}
+
 test "reports each failure with the precision that it demanded" {
   answers = "1e23 44b52d02c7e14af7\n4.2043939226778087e-300 01c68674e88d802c\n7.038531e-26 15ae43fe"
   expect marked(case_lines, answers).report().lines() == [
