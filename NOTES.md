@@ -37,6 +37,7 @@
   cases.
 - An answer has to spell its decimal as the case does. One for an unknown decimal, or a second one
   for the same decimal, stops the check with exit code 2.
-- An answer's bits may have `0x` before them, be in either case and leave out zeros at the start.
+- An answer's bits may have `0x` or `0X` before them, be in either case and leave out zeros at the
+  start.
 - Blank lines, and lines that begin with `#`, are ignored in both files.
 - Failures are listed in the order of the cases.

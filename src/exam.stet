@@ -72,7 +72,7 @@ fn is_ignored(line: Str) -> Bool { line.trim().is_empty() or line.starts_with("#
 
 // Zeros at the start may be left out, as JavaScript's `toString(16)` leaves them.
 fn parse_bits(format: Format, text: Str) -> u64? {
-  Nat.parse_radix(text.trim_prefix("0x"), 16, format.hex_digits())?.to_u64()
+  Nat.parse_radix(text.lower_ascii().trim_prefix("0x"), 16, format.hex_digits())?.to_u64()
 }
 
 // This goes by the decimal alone, and not by the bits that the case expects.
