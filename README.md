@@ -84,8 +84,8 @@ and they take the claims of Stet's big integers and its sort as given.
 - That the search leaves out no harder near miss and no smaller tie, and lists as many of each as
   were asked for. Also that it lists no decimal twice, and none that's exactly a float. Short
   decimals are compared with a model that tries every one. For longer ones, test/oracle.py searches
-  by other methods, at samples of the exponents: for near misses of up to 100 digits, and for ties
-  at every length that has any.
+  by other methods, at samples of the exponents: for near misses at sampled lengths of up to 1,100
+  digits, and for ties at every length that has any.
 - The hardness, the report's middle columns, and its line about the easiest near miss.
 - The formats' widths and ranges, which the proofs share with the code. The bits are compared with
   Python's fractions and its parser.

@@ -2,18 +2,15 @@
 """Checks the built program against Python's fractions and its float parser.
 
 At real digit counts there are too many decimals to try. So to see that no harder one was left out,
-this looks for them by another method: it bisects the significands, and drops each range in which no
-modular product comes close enough. It finds the ties by solving a congruence for each last digit.
+this looks for them by another method: it lists the points of a lattice that lie in a trapezoid. It
+finds the ties by solving a congruence for each last digit.
 """
 import math
 import os
 import struct
 import subprocess
-import sys
 from collections import defaultdict, namedtuple
 from fractions import Fraction
-
-sys.setrecursionlimit(20_000)
 
 Format = namedtuple("Format", "name precision min_log max_log")
 F64 = Format("f64", 53, -1022, 1023)
@@ -52,53 +49,70 @@ def bits_of(format, x):
     return struct.pack({F64: ">d", F32: ">f", F16: ">e"}[format], value).hex()
 
 
-def first_multiple(a, m, low, high):
-    """The least n >= 0 with low <= a * n % m <= high, or None."""
-    a %= m
-    if low == 0:
-        return 0
-    if a == 0:
-        return None
-    n = -(-low // a)
-    if a * n <= high:
-        return n
-    wraps = first_multiple(m, a, -high % a, -low % a)
-    return None if wraps is None else -(-(low + m * wraps) // a)
+def bands(format, unit, digits):
+    """Yields the floats' spacing, and each range(first, end) of significands that shares one."""
+    first = 10 ** (digits - 1)
+    while first < 10**digits and first * unit < 2 ** (format.max_log + 1):
+        spacing = spacing_at(format, first * unit)
+        end = min(10**digits, math.ceil(spacing * 2**format.precision / unit))
+        yield spacing, first, end
+        first = end
 
 
-def may_come_close(format, unit, first, last, limit):
-    """False only if the significands first..last have no near miss within the limit."""
-    spacing = spacing_at(format, first * unit)
-    if spacing != spacing_at(format, last * unit):
-        return True
+def short_basis(u, v, width, height):
+    """Gauss's reduction, with lengths measured as if a box of this size were a square."""
+    def dot(p, q):
+        return p[0] * q[0] * height**2 + p[1] * q[1] * width**2
+
+    while True:
+        times = (2 * dot(u, v) + dot(u, u)) // (2 * dot(u, u))
+        v = (v[0] - times * u[0], v[1] - times * u[1])
+        if dot(v, v) >= dot(u, u):
+            return u, v
+        u, v = v, u
+
+
+def steps_inside(start, step, edges):
+    """Each n that puts (x, y) = start + n step where p x + q y >= c, for every edge (p, q, c)."""
+    lows, highs = [], []
+    for p, q, c in edges:
+        slope, need = p * step[0] + q * step[1], c - p * start[0] - q * start[1]
+        if slope > 0:
+            lows.append(-(-need // slope))
+        elif slope < 0:
+            highs.append(need // slope)
+        elif need > 0:
+            return range(0)
+    return range(max(lows), min(highs) + 1)
+
+
+def near_misses_between(unit, spacing, first, end, limit):
+    """Yields each significand in range(first, end) that is a near miss within the limit."""
+    # The significand d is r = d a - (2 k + 1) half from midpoint k, so the points (d, r + half) are
+    # a lattice. A near miss has 0 < |r| < half, and |r| <= limit (d a - r).
     a, half = (2 * unit / spacing).as_integer_ratio()
-    reach = min(int(limit * midpoint_at(format, last * unit) * 2 * half / spacing), half - 1)
+    top, bottom = limit.as_integer_ratio()
+    reach = min(top * (end * a + half) // bottom, half - 1)
     if reach == 0:
-        return False
-    for start in (half - reach, half + 1):
-        low = (start - first * a) % (2 * half)
-        if low + reach > 2 * half:
-            return True
-        n = first_multiple(a, 2 * half, low, low + reach - 1)
-        if n is not None and first + n <= last:
-            return True
-    return False
+        return
+
+    # Any basis would do, but with a short one, few lines along u cross the box.
+    u, v = short_basis((1, a), (0, 2 * half), end - first, reach)
+    corners = [(u[0] * (r + half) - u[1] * d) // (u[0] * v[1] - u[1] * v[0])
+               for d in (first, end) for r in (-reach, reach)]
+    for line in range(min(corners), max(corners) + 1):
+        start = (line * v[0], line * v[1] - half)
+        for side in (-1, 1):
+            edges = [(1, 0, first), (-1, 0, 1 - end), (0, side, 1), (0, -side, 1 - half),
+                     (top * a, -top - side * bottom, 0)]
+            yield from (start[0] + n * u[0] for n in steps_inside(start, u, edges))
 
 
 def near_misses_within(format, exponent, digits, limit):
     unit = Fraction(10) ** (exponent - digits + 1)
-    highest = min(10**digits, math.ceil(2 ** (format.max_log + 1) / unit)) - 1
-    found, ranges = [], [(10 ** (digits - 1), highest)]
-    while ranges:
-        first, last = ranges.pop()
-        if not may_come_close(format, unit, first, last, limit):
-            continue
-        if first < last:
-            middle = (first + last) // 2
-            ranges += [(first, middle), (middle + 1, last)]
-        elif first % 10 != 0:
-            found.append((distance_of(format, first * unit), first * unit))
-    return sorted(found)
+    found = [significand * unit for band in bands(format, unit, digits)
+             for significand in near_misses_between(unit, *band, limit) if significand % 10 != 0]
+    return sorted((distance_of(format, x), x) for x in found)
 
 
 def ties_between(unit, spacing, first, end, count):
@@ -118,17 +132,13 @@ def ties_between(unit, spacing, first, end, count):
 
 def smallest_ties(format, exponent, digits, count):
     unit = Fraction(10) ** (exponent - digits + 1)
-    found, first = [], 10 ** (digits - 1)
-    while first < 10**digits and first * unit < 2 ** (format.max_log + 1):
-        spacing = spacing_at(format, first * unit)
-        end = min(10**digits, math.ceil(spacing * 2**format.precision / unit))
-        found += ties_between(unit, spacing, first, end, count)
-        first = end
+    found = []
+    for band in bands(format, unit, digits):
+        found += ties_between(unit, *band, count)
     return [significand * unit for significand in found[:count]]
 
 
-def check_suite(format, exponents, digit_counts, count, tie_count=2, search=True):
-    """Without `search`, this looks only for ties that were left out, and not for near misses."""
+def check_suite(format, exponents, digit_counts, count, tie_count=2):
     result = run("generate", "-f", format.name, "-n", str(count), "-t", str(tie_count),
                  "-e", ",".join(map(str, exponents)), "-d", ",".join(map(str, digit_counts)))
     assert result.returncode == 0, result.stderr
@@ -159,7 +169,7 @@ def check_suite(format, exponents, digit_counts, count, tie_count=2, search=True
             target = (format.name, exponent, digits)
             expected = smallest_ties(format, exponent, digits, tie_count)
             assert ties[exponent, digits] == expected, target
-            if not search:
+            if count == 0:
                 continue
             listed = near_misses[exponent, digits]
             limit = listed[-1][0] if len(listed) == count else 1
@@ -192,13 +202,14 @@ check_suite(F64, edges, [3, 9, 15, 16, 17, 19, 20, 30], 5)
 check_suite(F64, [-324, -3, 0, 308], [100], 2)
 check_suite(F32, range(-46, 39), [7, 9, 12], 3)
 check_suite(F16, range(-8, 5), [3, 5, 8, 25], 10)
-check_suite(F64, edges, [767, 768, 769, 1100], 3, search=False)
-check_report(check_suite(F64, range(-324, 309), range(15, 22), 3, search=False))
+check_suite(F64, edges, range(101, 767, 19), 3)
+check_suite(F64, edges, [767, 768, 769, 1100], 3)
+check_report(check_suite(F64, range(-324, 309), range(15, 22), 3))
 
 # A double's tie has at most 768 digits, a single's 113 and a half's 22. Six ties in a row step over
 # one that ends in 0. The halves' lists are whole, so they cross each power of two.
-check_suite(F64, edges, range(1, 771), 0, tie_count=6, search=False)
-check_suite(F64, range(-5, 61), range(1, 71), 0, tie_count=6, search=False)
-check_suite(F32, range(-46, 39), range(1, 116), 0, tie_count=6, search=False)
-halves = check_suite(F16, range(-8, 5), range(1, 25), 0, tie_count=100_000, search=False)
+check_suite(F64, edges, range(1, 771), 0, tie_count=6)
+check_suite(F64, range(-5, 61), range(1, 71), 0, tie_count=6)
+check_suite(F32, range(-46, 39), range(1, 116), 0, tie_count=6)
+halves = check_suite(F16, range(-8, 5), range(1, 25), 0, tie_count=100_000)
 assert len(rows(halves)) == 0x7C00, "each finite half has a midpoint above it"
