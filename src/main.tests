@@ -107,3 +107,11 @@ test "check refuses files that it can't use" with scenarios {
       == refusal("line 1 of the answers: the decimal isn't one of the cases")
   })
 }
+
+test "check refuses a case that's far above the largest double" with scenarios {
+  with_tool(() => {
+    write_file("cases", "{each("3.6e308", "7e308", "9.9e308")} 7ff0000000000000\n")
+    expect run_command("check cases")
+      == refusal("line 1 of the cases: the decimal is outside the format's range")
+  })
+}
