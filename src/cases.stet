@@ -1,4 +1,6 @@
 // A test case: a decimal, its correct bits, and how close it comes to a midpoint.
+must only panic explicitly
+
 import big { Nat }
 import ./confirm
 import ./decimals { Scientific }

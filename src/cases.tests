@@ -38,6 +38,24 @@ test "agrees with the library's parser" (middle: u64, exponent: Exponent) {
   expect case_of(:f64, text)?.bits == text.to_float().map(float => Int(float.bits()))
 }
 
+type LeadingDigit = Int where 1 <= it <= 9
+
+// The power of two after the largest float.
+table ceiling_of(format: Format) -> F64 {
+  :f64 => F64.infinity()
+  :f32 => F64(2).powi(128)
+  :f16 => 65536.0
+}
+
+test "a decimal of any size is either a case or out of range" (first: LeadingDigit, middle: u32) {
+  format = each(Format.all)
+  (low, high) = (format.min_exponent, format.max_exponent)
+  exponent = each(-(1 << 31), low - 1, low, 0, high - 1, high, high + 1, (1 << 31) - 1)
+  text = "{first}.{middle}7e{exponent}"
+  is_under_ceiling = (text.to_float() else F64.infinity()) < ceiling_of(format)
+  expect (case_of(format, text) is not none) == (exponent >= low and is_under_ceiling)
+}
+
 test "ties rank first, then the closer, then the smaller" {
   ranked = ["9.007199254740993e15", "1e23", "5e125", "1e126", "1e-1", "1e0", "2e0"].filter_map(
     text => case_of(:f64, text)

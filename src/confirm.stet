@@ -1,6 +1,8 @@
 // Decides whether a bit pattern is a decimal's correct rounding, by exact integer comparison with
 // both neighboring floats. It never divides, and shares no arithmetic with the code that proposes
 // the bits.
+must only panic explicitly
+
 import big { Integer, power }
 import ./decimals { Scientific }
 import ./floats { Format }

@@ -1,4 +1,6 @@
 // Positive decimal numbers in scientific notation.
+must only panic explicitly
+
 import big { Nat, power }
 
 part proofs/decimals

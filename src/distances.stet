@@ -1,4 +1,6 @@
 // The relative distance of a near miss from its midpoint, kept as an exact fraction.
+must only panic explicitly
+
 import big { Nat, power }
 import ./proofs/ratios
 
@@ -57,7 +59,7 @@ pub fn floor_log2(top: Nat, bottom: Nat) -> Int {
 }
 
 pub fn Distance.new(take gap: Nat, take midpoint: Nat) -> Distance {
-  require not gap.is_zero(), gap.compare(midpoint) <= 0
+  proved require not gap.is_zero(), gap.compare(midpoint) <= 0
   claim result.gap.value() == gap.value() and result.midpoint.value() == midpoint.value()
 
   whole_bits = floor_log2(midpoint, gap)

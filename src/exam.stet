@@ -1,4 +1,6 @@
 // Marks a parser's answers to a file of cases.
+must only panic explicitly
+
 import big { Nat }
 import ./cases { Case }
 import ./confirm

@@ -2,6 +2,7 @@
 // count up in the order of their values, so the neighbors of `bits` are `bits - 1` and `bits + 1`.
 //
 // Values are measured in *units* of the format's smallest float, which makes each a whole number.
+must only panic explicitly
 
 // The smallest float is 2^-unit_bits. The last two columns are the decimal exponents of the lowest
 // and highest midpoints, which lie next to zero and next to infinity.
