@@ -107,12 +107,14 @@ fn propose(format: Format, number: Scientific) -> Proposal? {
   division = significand.mul(grid.step).div_rem(grid.half_gap) else panic("a gap isn't zero")
   half_gaps = division.quotient.to_u64() else panic("the shift leaves a float's significand")
 
-  below = shift * format.binade_size() + Int(half_gaps / 2)
+  // Far past the last gap, this counts more floats than an Int can hold.
+  floats_below = i128(shift) * format.binade_size() + half_gaps / 2
   spec position = significand.value() * grid.step.value()
   proof midpoints.division_finds_gap(format, number, shift, position, grid.half_gap.value())
-  proof midpoints.gap_splits_floats(format, number, below, format.infinity())
-  if below >= format.infinity() { return none }
+  proof midpoints.gap_splits_floats(format, number, floats_below, format.infinity())
+  if floats_below >= format.infinity() { return none }
 
+  below = Int(floats_below)
   proof midpoints.side_gives_nearest(format, number, below)
   midpoint = grid.half_gap.mul(Nat.from_u64(half_gaps | 1))
   prove (half_gaps | 1) == 2 * (half_gaps / 2) + 1
