@@ -10,6 +10,18 @@
 - **Relative to what?** The distance is `|decimal - midpoint| / midpoint`.
 - **What precision does a case demand?** The fewest bits `p` for which an error of `midpoint / 2^p`
   can't carry the decimal onto or over the midpoint. No number of bits is enough for a tie.
+- **Should `check` notice a cases file that's cut short?** One that ends after any whole line is
+  taken as a smaller suite, so `head` can pick the hardest cases. But a parser then passes on what's
+  left of a file whose writing failed. A last line with the count would catch that.
+- **Should a repeated option add to its list?** The last one wins, without a warning, so
+  `-e 23 -e 65` searches only 65.
+- **May an answer be padded past its format's width?** It's taken as unreadable, so a harness that
+  prints a single's bits as 16 digits fails every case, even if they're right.
+- **Which midpoint, just above a power of two?** It's that of the decimal's own gap, although the
+  one below the power can be nearer. So the half `1.0001e0` scores 11.33 and not 11.50. This only
+  affects the easiest decimals, within an eighth of a gap of the power.
+- **Should a huge request be refused?** None is, so a slip such as `-d 1..2000000000` runs until
+  memory is used up.
 
 ## Rules that must always hold
 1. A correct parser is never blamed: a case's bits are those of the float nearest to its decimal,
@@ -17,8 +29,8 @@
 2. A case is labeled a tie if it's exactly halfway between two floats, and never otherwise.
 3. Cases come in order of their true relative distance from the midpoint, the closest first.
 4. Each case has the digit count and the exponent that I asked for.
-5. No decimal that was left out is harder than a near miss that was listed for the same exponent and
-   digit count.
+5. No near miss that was left out is harder than one that was listed for the same exponent and digit
+   count.
 6. A parser never passes with a wrong or missing answer, and each failure is reported with the
    precision that it demanded.
 
@@ -38,6 +50,6 @@
 - An answer has to spell its decimal as the case does. One for an unknown decimal, or a second one
   for the same decimal, stops the check with exit code 2.
 - An answer's bits may have `0x` or `0X` before them, be in either case and leave out zeros at the
-  start.
+  start. An answer with anything after its bits is unreadable.
 - Blank lines, and lines that begin with `#`, are ignored in both files.
 - Failures are listed in the order of the cases.

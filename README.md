@@ -74,11 +74,14 @@ option or file.
   otherwise.
 - The report has a row for each case that failed and for no other, in the order of the cases. A row
   begins with its decimal and ends with its precision, and the count of failures is right.
-- A case starts with no answer, and no later line removes or replaces it. A line of the answers can
-  only fill in the missing answer of the decimal that it names.
+- A case starts with no answer, and no later line removes or replaces the case. A line of the
+  answers can only fill in the missing answer of the decimal that it names. That it fills in the
+  bits that are on the line is only tested.
+- Reading, rounding and marking a case can't overflow or index out of range, except that this is
+  only tested of src/scales.stet.
 
-The proofs are about runs that finish. They don't show that the search ends or that it never panics,
-and they take the claims of Stet's big integers and its sort as given.
+The other proofs are about runs that finish. None shows that the search ends, or that either command
+never panics. They all take the claims of Stet's big integers and its sort as given.
 
 **Only tested:**
 - That the search leaves out no harder near miss and no smaller tie, and lists as many of each as
