@@ -94,6 +94,55 @@ test "check exits with 1 if an answer is wrong or missing" with scenarios {
   })
 }
 
+const mixed_cases = """
+  2.04799823e3\t44fffff2
+  4.09599646e3\t457ffff2
+  1.0001e0\t3c00
+  1e-8\t0000
+  1e23\t44b52d02c7e14af6
+  """
+
+test "check passes right answers that are padded with zeros" with scenarios {
+  answers = """
+    2.04799823e3 0000000044fffff2
+    4.09599646e3 0X00000000457FFFF2
+    1.0001e0 00003c00
+    1e-8 0000000000000000
+    1e23 000000000000000044b52d02c7e14af6
+    """
+  with_tool(() => {
+    write_file("cases", "{mixed_cases}\n")
+    expect run_command("check cases", input: "{answers}\n")
+      == CommandResult { stdout: "# 0 of 5 cases failed\n" }
+  })
+}
+
+test "check tells a wrong padded answer from one that's too large" with scenarios {
+  answers = """
+    2.04799823e3 0000000044fffff1
+    4.09599646e3 00000001457ffff2
+    1.0001e0 3c000
+    1e-8 0x
+    1e23 144b52d02c7e14af6
+    1e-1 03dcccccd
+    """
+  report = """
+    # decimal\texpected\tanswer\tkind\tprecision
+    2.04799823e3\t44fffff2\t44fffff1\tnear-above\t37
+    4.09599646e3\t457ffff2\tunreadable\tnear-above\t37
+    1.0001e0\t3c00\tunreadable\tnear-below\t12
+    1e-8\t0000\tunreadable\tnear-below\t1
+    1e23\t44b52d02c7e14af6\tunreadable\ttie\texact
+    # 5 of 6 cases failed
+    # the easiest near miss that was rounded wrongly demanded 37 bits
+    """
+  with_tool(() => {
+    write_file("cases", "{mixed_cases}\n1e-1\t3dcccccd\n")
+    expect run_command("check cases", input: "{answers}\n")
+      == CommandResult { exit_code: 1, stdout: "{report}\n" }
+  })
+}
+
 test "check refuses files that it can't use" with scenarios {
   with_tool(() => {
     expect run_command("check cases") == refusal("\"cases\": no such file or folder")
