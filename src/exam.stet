@@ -59,6 +59,15 @@ pub fn Exam.read_answer(edit self, line: Str) {
         or (earlier.answer == :missing and line.word_list().first() is some(word) and word == text))
   }
 
+  // A case's first answer is always taken, and it's the value of the bits on the line.
+  spec spelled = line.word_list()
+  claim if not is_ignored(line)
+      and spelled.first() is some(text)
+      and (old @questions).get(text) is some(earlier)
+      and earlier.answer == :missing {
+    succeeds and @questions.get(text) is some(now) and now.is_answered_by(spelled)
+  }
+
   if is_ignored(line) { return }
   words = line.words().list()
   edit question = @questions.get(words[0]) else fail Problem.unknown_case
@@ -67,6 +76,26 @@ pub fn Exam.read_answer(edit self, line: Str) {
     :bits(bits)
   } else {
     :unreadable
+  }
+}
+
+// Only the value counts, and not how many digits it has.
+spec fn Question.is_answered_by(self, words: [List<u8>]) -> Bool {
+  width = 1 + @case.format.exponent_bits + @case.format.fraction_bits
+  if words is [_, hex] and hex_value(hex) is some(value) and value < 1 << width {
+    @answer is :bits(bits) and bits == value
+  } else {
+    @answer == :unreadable
+  }
+}
+
+// The number that a word spells in hex, with or without a prefix.
+spec fn hex_value(word: [u8]) -> Int? {
+  digits = if word is ['0', 'x' | 'X', ..] { word[2..] } else { word }
+  if digits.size > 0 and (every digit in digits { digit_of(digit) < 16 }) {
+    value_of_digits(digits, 16)
+  } else {
+    none
   }
 }
 

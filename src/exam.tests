@@ -26,17 +26,23 @@ test "passes a right answer in capitals, as C's %#X prints it" {
 }
 
 // A way to print bits. Each bit of `capitals` puts one character in upper case.
-data Spelling { has_prefix: Bool, width: u8, capitals: u32 }
+data Spelling { has_prefix: Bool, zeros: u8, capitals: u32 }
 
-fn Spelling.spell(self, format: Format, bits: u64) -> Text {
+fn Spelling.spell(self, digits: Str) -> Text {
   prefix = if @has_prefix { "0x" } else { "" }
-  plain = "{prefix}{bits.hex(Int(@width) % (format.hex_digits() + 1))}"
+  plain = "{prefix}{"0".repeat(@zeros)}{digits}"
   var text = ""
   for at, byte in plain.bytes {
-    text.push(if (@capitals >> at) % 2 == 1 { byte.upper_ascii() } else { byte })
+    text.push(if (@capitals >> (at % 32)) % 2 == 1 { byte.upper_ascii() } else { byte })
   }
 
   text
+}
+
+fn drawn_case(format: Format, middle: u32, steps: u16) -> Case {
+  exponent = format.min_exponent + Int(steps) % (format.max_exponent - format.min_exponent)
+  number = decimals.Scientific { digits: "3{middle}7", exponent: i32(exponent) }
+  Case.of(format, number) else panic("it's under the format's last exponent")
 }
 
 test "an answer is marked by its bits, however they're spelled" (
@@ -46,15 +52,28 @@ test "an answer is marked by its bits, however they're spelled" (
   other_bits: u64,
   spelling: Spelling,
 ) {
-  exponent = format.min_exponent + Int(steps) % (format.max_exponent - format.min_exponent)
-  number = decimals.Scientific { digits: "3{middle}7", exponent: i32(exponent) }
-  case = Case.of(format, number) else panic("it's under the format's last exponent")
-  right = u64(case.bits)
+  case = drawn_case(format, middle, steps)
+  (number, right) = (case.number, u64(case.bits))
   answer = each(right, other_bits >> (64 - 4 * format.hex_digits()))
 
-  exam = marked("{number} {format.hex(right)}", "{number} {spelling.spell(format, answer)}")
+  exam = marked("{number} {format.hex(right)}", "{number} {spelling.spell(answer.hex(1))}")
   expect exam.is_passed() == (answer == right)
   expect answer == right or exam.report().contains("\t{format.hex(right)}\t{format.hex(answer)}\t")
+}
+
+test "a value that's too large is unreadable, even if its low digits are right" (
+  format: Format,
+  middle: u32,
+  steps: u16,
+  excess: u32,
+  spelling: Spelling,
+) {
+  case = drawn_case(format, middle, steps)
+  right = format.hex(u64(case.bits))
+  answer = spelling.spell("{(Int(excess) + 1).hex(1)}{right}")
+
+  exam = marked("{case.number} {right}", "{case.number} {answer}")
+  expect not exam.is_passed() and exam.report().contains("\t{right}\tunreadable\t")
 }
 
 test "reports each failure with the precision that it demanded" {
