@@ -15,8 +15,6 @@
   left of a file whose writing failed. A last line with the count would catch that.
 - **Should a repeated option add to its list?** The last one wins, without a warning, so
   `-e 23 -e 65` searches only 65.
-- **May an answer be padded past its format's width?** It's taken as unreadable, so a harness that
-  prints a single's bits as 16 digits fails every case, even if they're right.
 - **Which midpoint, just above a power of two?** It's that of the decimal's own gap, although the
   one below the power can be nearer. So the half `1.0001e0` scores 11.33 and not 11.50. This only
   affects the easiest decimals, within an eighth of a gap of the power.
@@ -33,6 +31,8 @@
    count.
 6. A parser never passes with a wrong or missing answer, and each failure is reported with the
    precision that it demanded.
+7. Zeros at the start of an answer's bits never change how it's marked.
+8. An answer whose value isn't the case's bits never passes.
 
 ## Other rules
 - Only positive decimals are made, since rounding is the same on both sides of zero.
@@ -49,7 +49,6 @@
   cases.
 - An answer has to spell its decimal as the case does. One for an unknown decimal, or a second one
   for the same decimal, stops the check with exit code 2.
-- An answer's bits may have `0x` or `0X` before them, be in either case and leave out zeros at the
-  start. An answer with anything after its bits is unreadable.
+- An answer with anything after its bits is unreadable, and so is `0x` with no digits.
 - Blank lines, and lines that begin with `#`, are ignored in both files.
 - Failures are listed in the order of the cases.

@@ -51,9 +51,13 @@ cutting each number to 19 digits as a careless parser might:
     # the easiest near miss that was rounded wrongly demanded 77 bits
 
 The precision is the fewest bits p for which an error of `midpoint / 2^p` leaves the decimal on its
-own side of the midpoint. A tie has to be computed exactly. An answer that's missing or isn't a bit
-pattern is a failure too. The exit code is 0 if every case passed, 1 if any failed, and 2 for a bad
-option or file.
+own side of the midpoint. A tie has to be computed exactly.
+
+An answer's bits are marked by their value. They may be in either case, with or without `0x` or
+`0X`, and have any number of zeros at the start. A wrong answer is reported at the format's own
+width. One that's `missing` is a failure too, and so is one that's `unreadable`, because it isn't
+hex or its value is too large for the format. The exit code is 0 if every case passed, 1 if any
+failed, and 2 for a bad option or file.
 
 ## How sure it is
 
@@ -75,8 +79,10 @@ option or file.
 - The report has a row for each case that failed and for no other, in the order of the cases. A row
   begins with its decimal and ends with its precision, and the count of failures is right.
 - A case starts with no answer, and no later line removes or replaces the case. A line of the
-  answers can only fill in the missing answer of the decimal that it names. That it fills in the
-  bits that are on the line is only tested.
+  answers can only fill in the missing answer of the decimal that it names.
+- A case's first answer is recorded as the value of the hex on its line, however many zeros that
+  starts with. It's unreadable just if the rest of the line isn't one hex number that fits the
+  format. Skipping blank lines and comments is only tested.
 - Reading, rounding and marking a case can't overflow or index out of range, except that this is
   only tested of src/scales.stet.
 
@@ -92,5 +98,5 @@ never panics. They all take the claims of Stet's big integers and its sort as gi
 - The hardness, the report's middle columns, and its line about the easiest near miss.
 - The formats' widths and ranges, which the proofs share with the code. The bits are compared with
   Python's fractions and its parser.
-- Reading the options and their defaults, reading a line of either file, spelling a case's line, and
+- Reading the options and their defaults, reading a line of the cases, spelling a case's line, and
   the way that each command joins these steps and chooses its exit code.

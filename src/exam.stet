@@ -1,7 +1,6 @@
 // Marks a parser's answers to a file of cases.
 must only panic explicitly
 
-import big { Nat }
 import ./cases { Case }
 import ./confirm
 import ./decimals
@@ -101,9 +100,12 @@ spec fn hex_value(word: [u8]) -> Int? {
 
 fn is_ignored(line: Str) -> Bool { line.trim().is_empty() or line.starts_with("#") }
 
-// Zeros at the start may be left out, as JavaScript's `toString(16)` leaves them.
+// There may be any number of zeros at the start. JavaScript's `toString(16)` leaves them all out,
+// and C's `%016llx` pads a single to the width of a double.
 fn parse_bits(format: Format, text: Str) -> u64? {
-  Nat.parse_radix(text.lower_ascii().trim_prefix("0x"), 16, format.hex_digits())?.to_u64()
+  digits = text.strip_prefix("0x") else text.trim_prefix("0X")
+  bits = try digits.parse_digits_u64(16)
+  if bits <= format.max_bits() { bits } else { none }
 }
 
 // This goes by the decimal alone, and not by the bits that the case expects.

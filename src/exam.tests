@@ -96,9 +96,19 @@ test "a missing answer says nothing about precision" {
 }
 
 test "an answer that isn't a bit pattern fails" {
-  answer = each("", "NaN", "0x", "-15ae43fd", "015ae43fd", "15ae43fd or so")
+  answer = each("", "NaN", "0x", "-15ae43fd", "115ae43fd", "15ae43fd or so", "00x15ae43fd", "0x0X0")
   exam = marked("7.038531e-26 15ae43fd", "7.038531e-26 {answer}")
   expect not exam.is_passed() and exam.report().contains("\tunreadable\t")
+}
+
+test "the largest value that fits is wrong, and the next is unreadable" {
+  (case, ones, zeros) = each(
+    ("1e0 3c00", "ffff", "0000"),
+    ("1e0 3f800000", "ffffffff", "00000000"),
+    ("1e0 3ff0000000000000", "ffffffffffffffff", "0000000000000000"),
+  )
+  expect marked(case, "1e0 0{ones}").report().contains("\t{ones}\t")
+  expect marked(case, "1e0 01{zeros}").report().contains("\tunreadable\t")
 }
 
 test "any one wrong bit fails" {

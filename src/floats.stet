@@ -35,6 +35,9 @@ pub fn Format.decode(self, bits: Int) -> Float {
 
 pub fn Format.hex_digits(self) -> Int { (1 + @exponent_bits + @fraction_bits) / 4 }
 
+// The largest bit pattern that fits, in which even the sign is set.
+pub fn Format.max_bits(self) -> u64 { u64.max_value() >> (64 - 4 * @hex_digits()) }
+
 pub fn Format.hex(self, bits: u64) -> Text { bits.hex(@hex_digits()) }
 
 test "infinity has its standard bit pattern" {
