@@ -29,6 +29,64 @@ test "generate writes a case once, however often it's chosen" with scenarios {
   })
 }
 
+test "generate searches every list of a repeated option" with scenarios {
+  suite = """
+    # decimal\tbits\tkind\thardness
+    1.0000000000131072e23\t44b52d02c7e27c24\ttie\tinf
+    7.8459735791271921e65\t4d9dcd0089c1314e\tnear-below\t118.08
+    3.2036389554852395e65\t4d885617887e68e8\tnear-below\t108.14
+    9.9999999999690405e23\t44ea784379d9439a\tnear-above\t72.73
+    9.9999999998998875e23\t44ea784379d87a56\tnear-below\t72.73
+    """
+  with_tool(() => {
+    expect run_command("generate -e 23 -e 65 -d 17 -n 2 -t 1")
+      == CommandResult { stdout: "{suite}\n" }
+  })
+}
+
+test "generate searches a number once, however many lists have it" with scenarios {
+  suite = """
+    # decimal\tbits\tkind\thardness
+    1e23\t44b52d02c7e14af6\ttie\tinf
+    1.08e23\t44b6deb1154f79ec\ttie\tinf
+    1.4e23\t44bda56a4b0835c0\ttie\tinf
+    1.86e-3\t3f5e7967caea747e\tnear-above\t62.37
+    9.63e23\t44e97d8ab515ea8e\tnear-below\t58.67
+    1.2e-3\t3f53a92a30553261\tnear-below\t58.34
+    8.7e23\t44e707596c91ce52\tnear-below\t57.53
+    9e-3\t3f826e978d4fdf3b\tnear-below\t55.42
+    9e23\t44e7d2a320dd7455\tnear-below\t54.99
+    """
+  with_tool(() => {
+    expect run_command("generate -e -3 --digits 1..2 --exponents 23 -d 2..3 -e -3 -n 1 -t 1")
+      == CommandResult { stdout: "{suite}\n" }
+  })
+}
+
+test "generate takes the last of an option that has one value" with scenarios {
+  suite = """
+    # decimal\tbits\tkind\thardness
+    1.00000128e10\t50150306\ttie\tinf
+    1.02e10\t5017fdea\ttie\tinf
+    9.99999529e10\t51ba43b2\tnear-above\t34.54
+    9.77e10\t51b5fafe\tnear-above\t28.51
+    """
+  with_tool(() => {
+    expect run_command("generate -f f16 -e 10 -n 5 -t 0 -d 3 -d 9 -f f32 -n 1 -t 1")
+      == CommandResult { stdout: "{suite}\n" }
+  })
+}
+
+test "generate refuses a bad list that a good one follows" with scenarios {
+  with_tool(() => {
+    expect run_command("generate -e 400 -e 23 -d 1")
+      == refusal("f64 has midpoints only at --exponents -324..308")
+    expect run_command("generate -e 23 -d 0 -d 1") == refusal("--digits has to be at least 1")
+    expect run_command("generate -e x -e 23 -d 1")
+      == refusal("--exponents has to be numbers or rising ranges, such as 15..17,19 (see --help)")
+  })
+}
+
 test "generate covers every exponent of the format by default" with scenarios {
   with_tool(() => {
     expect run_command("generate -f f16 -d 6 -n 1 -t 0").stdout.lines().size == 1 + 13
