@@ -87,6 +87,52 @@ test "generate refuses a bad list that a good one follows" with scenarios {
   })
 }
 
+// One use of `-e` or `-d`. Its numbers are few, so that lists often overlap, and 0 isn't a digit
+// count.
+data ListOption { is_digits: Bool, is_long: Bool, ranges: Ranges }
+type Ranges = List<(Small, Small)> where 1 <= it.size <= 2
+type Small = Int where 0 <= it <= 4
+type ListOptions = List<ListOption> where it.size <= 6
+
+fn ListOption.text(self) -> Text {
+  (short, long) = if @is_digits { ("-d", "--digits") } else { ("-e", "--exponents") }
+  list = @ranges.map(((a, b)) => if a == b { "{a}" } else { "{min(a, b)}..{max(a, b)}" }).join(",")
+  "{if @is_long { long } else { short }} {list}"
+}
+
+fn ListOption.names(self, number: Int) -> Bool {
+  @ranges.any(((a, b)) => min(a, b) <= number <= max(a, b))
+}
+
+// The numbers that any of these options names, or the default ones if there are no options.
+fn named(options: [ListOption], low: Int, high: Int) -> List<Int> {
+  if options.is_empty() { return List.filled_by(high - low + 1, at => low + at) }
+  [0, 1, 2, 3, 4].filter(number => options.any(option => option.names(number)))
+}
+
+test "every named exponent is searched once at every named digit count" (options: ListOptions)
+    with scenarios {
+  exponents = named(options.filter(option => not option.is_digits), -8, 4)
+  digit_counts = named(options.filter(option => option.is_digits), 15, 20)
+  with_tool(() => {
+    run = run_command("generate -f f16 -n 1 -t 1 {options.map(option => option.text()).join(" ")}")
+    if digit_counts.has(0) {
+      expect run == refusal("--digits has to be at least 1")
+      return
+    }
+
+    var expected: Text = generate.header
+    for exponent in exponents {
+      for digit_count in digit_counts {
+        target = Target { format: :f16, exponent: i32(exponent), digit_count: i32(digit_count) }
+        for case in generate.suite([target], 1, 1).cases { expected.add(generate.line(case)) }
+      }
+    }
+
+    expect run.exit_code == 0 and run.stdout.lines().sorted() == expected.lines().sorted()
+  })
+}
+
 test "generate covers every exponent of the format by default" with scenarios {
   with_tool(() => {
     expect run_command("generate -f f16 -d 6 -n 1 -t 0").stdout.lines().size == 1 + 13
