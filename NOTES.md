@@ -13,8 +13,6 @@
 - **Should `check` notice a cases file that's cut short?** One that ends after any whole line is
   taken as a smaller suite, so `head` can pick the hardest cases. But a parser then passes on what's
   left of a file whose writing failed. A last line with the count would catch that.
-- **Should a repeated option add to its list?** The last one wins, without a warning, so
-  `-e 23 -e 65` searches only 65.
 - **Which midpoint, just above a power of two?** It's that of the decimal's own gap, although the
   one below the power can be nearer. So the half `1.0001e0` scores 11.33 and not 11.50. This only
   affects the easiest decimals, within an eighth of a gap of the power.
@@ -33,6 +31,8 @@
    precision that it demanded.
 7. Zeros at the start of an answer's bits never change how it's marked.
 8. An answer whose value isn't the case's bits never passes.
+9. Every exponent that I name is searched at every digit count that I name, however I spread them
+   over the options.
 
 ## Other rules
 - Only positive decimals are made, since rounding is the same on both sides of zero.

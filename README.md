@@ -23,6 +23,10 @@ Build it with `stet build -o tmp/halfway`, and put that file on your PATH.
 | `-t`, `--ties` | The exact ties to list for each, where there are any | 2 |
 | `-f`, `--format` | `f64`, `f32` or `f16` | `f64` |
 
+Each `-e` adds to the exponents and each `-d` to the digit counts, so `-e 23 -e 65` is `-e 23,65`.
+Every list is checked, a number that's named twice is searched once, and a default list applies only
+if its option isn't given at all. For `-n`, `-t` and `-f`, which take one value, the last one wins.
+
 The columns are separated by tabs. The kind is `tie`, or says which side of the midpoint the decimal
 is on. The hardness is `-log2(|decimal - midpoint| / midpoint)`. The whole file is ranked by that
 distance, exactly, so ties come first.
@@ -69,6 +73,8 @@ failed, and 2 for a bad option or file.
 
 **Proved of `generate`** (src/generate.stet, src/search.stet and src/main.stet):
 - Each case has the format, one of the exponents and one of the digit counts that the options name.
+- Every exponent in any `-e` list is searched at every digit count in any `-d` list. Collecting
+  those lists from the command line is only tested.
 - All that the search finds is printed, in order of true relative distance, with the smaller decimal
   first at equal distances. This supposes that any two cases can be compared without a panic, such
   as running out of memory.

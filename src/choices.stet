@@ -38,6 +38,21 @@ pub spec fn Choice.has(self, number: Int) -> Bool {
   any span in @spans { span.low <= number <= span.high }
 }
 
+pub spec fn any_has(lists: [Choice], number: Int) -> Bool {
+  any list in lists { list.has(number) }
+}
+
+// The lists as if they were joined by commas, or none if there aren't any.
+pub fn join(lists: [Choice]) -> Choice? {
+  claim (result is none) == lists.is_empty()
+  claim if result is some(joined) {
+    every number: Int { joined.has(number) == any_has(lists, number) }
+  }
+
+  if lists.is_empty() { return none }
+  Choice { spans: lists.flat_map(list => list.spans) }
+}
+
 // Each number once, however many spans have it.
 pub fn Choice.numbers(self) -> List<i32> {
   claim every number: i32 { result.has(number) == @has(number) }

@@ -15,10 +15,10 @@ type Command =
   | check(cases: cli.File, answers: cli.FileOrDash?)
 
 data Generate {
-  exponents: Choice?,  // the E of 1.23eE, as in -10..10,308 (default: all that the format has)
-  digits: Choice?,     // significant digits, as in 17,19..21 (default: 15..20)
-  count: Size = 10,    // near misses for each exponent and digit count
-  ties: Size = 2,      // exact ties for each exponent and digit count, where there are any
+  exponents: List<Choice>,  // the E of 1.23eE, as in -10..10,308 (default: all that the format has)
+  digits: List<Choice>,     // significant digits, as in 17,19..21 (default: 15..20)
+  count: Size = 10,         // near misses for each exponent and digit count
+  ties: Size = 2,           // exact ties for each exponent and digit count, where there are any
   format: Format = :f64,
 }
 
@@ -40,16 +40,16 @@ fn Generate.targets(self) -> List<Target> {
   claim if succeeds {
     every target in result {
       target.format == @format
-        and (if @exponents is some(chosen) { chosen.has(target.exponent) })
-        and (if @digits is some(chosen) { chosen.has(target.digit_count) })
+        and (@exponents.is_empty() or choices.any_has(@exponents, target.exponent))
+        and (@digits.is_empty() or choices.any_has(@digits, target.digit_count))
     }
   }
 
-  // Each chosen exponent is searched at each chosen digit count.
-  claim if succeeds and @exponents is some(powers) and @digits is some(lengths) {
+  // Each chosen exponent is searched at each chosen digit count, whichever lists they're in.
+  claim if succeeds {
     every power: i32 {
       every length: i32 {
-        if powers.has(power) and lengths.has(length) {
+        if choices.any_has(@exponents, power) and choices.any_has(@digits, length) {
           any target in result { target.exponent == power and target.digit_count == length }
         }
       }
@@ -57,12 +57,12 @@ fn Generate.targets(self) -> List<Target> {
   }
 
   (low, high) = (@format.min_exponent, @format.max_exponent)
-  exponents = @exponents else Choice.between(i32(low), i32(high))
+  exponents = choices.join(@exponents) else Choice.between(i32(low), i32(high))
   if not exponents.is_within(low, high) {
     fail Refusal { message: "{@format.name} has midpoints only at --exponents {low}..{high}" }
   }
 
-  digits = @digits else Choice.between(15, 20)
+  digits = choices.join(@digits) else Choice.between(15, 20)
   if not digits.is_within(1, Int.max_value()) {
     fail Refusal { message: "--digits has to be at least 1" }
   }
