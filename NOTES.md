@@ -10,14 +10,6 @@
 - **Relative to what?** The distance is `|decimal - midpoint| / midpoint`.
 - **What precision does a case demand?** The fewest bits `p` for which an error of `midpoint / 2^p`
   can't carry the decimal onto or over the midpoint. No number of bits is enough for a tie.
-- **Should `check` notice a cases file that's cut short?** One that ends after any whole line is
-  taken as a smaller suite, so `head` can pick the hardest cases. But a parser then passes on what's
-  left of a file whose writing failed. A last line with the count would catch that.
-- **Which midpoint, just above a power of two?** It's that of the decimal's own gap, although the
-  one below the power can be nearer. So the half `1.0001e0` scores 11.33 and not 11.50. This only
-  affects the easiest decimals, within an eighth of a gap of the power.
-- **Should a huge request be refused?** None is, so a slip such as `-d 1..2000000000` runs until
-  memory is used up.
 
 ## Rules that must always hold
 1. A correct parser is never blamed: a case's bits are those of the float nearest to its decimal,
@@ -38,10 +30,11 @@
 - Only positive decimals are made, since rounding is the same on both sides of zero.
 - A decimal's midpoint is that of the two floats on either side of it. Zero counts as a float, and
   so does infinity, as the next power of two after the largest float. Nothing beyond that is a case.
+- A decimal is scored by the midpoint of its own gap, also just above a power of two, where the one
+  below the power can be nearer. So the half `1.0001e0` scores 11.33 and not 11.50.
 - A decimal that's exactly a float is never generated. So an exponent and digit count may have fewer
   cases than were asked for, or none, as 15-digit whole numbers have. That isn't an error.
-- An exponent at which the format has no midpoint is refused. Digit counts and case counts are
-  limited only by time and memory.
+- An exponent at which the format has no midpoint is refused.
 - Of cases at the same distance, the smaller decimal comes first. So the ties that are listed are
   the smallest ones.
 - `check` reads only the first two columns of the cases, and takes the format from the width of the

@@ -33,7 +33,8 @@ distance, exactly, so ties come first.
 
 The search is Euclid's algorithm on a power of ten and a power of two, followed by a walk that meets
 the decimals from the hardest down (src/search.stet). On four cores, the default 38,000 cases take
-0.1 s. A million take about 1.5 s and 330 MB, since they're ranked in memory.
+0.1 s. A million take about 1.5 s and 330 MB, since they're ranked in memory. A huge request
+isn't refused. Only time and memory limit it, so `-d 1..2000000000` runs until memory is used up.
 
 ## Checking a parser
 
@@ -62,6 +63,9 @@ An answer's bits are marked by their value. They may be in either case, with or 
 width. One that's `missing` is a failure too, and so is one that's `unreadable`, because it isn't
 hex or its value is too large for the format. The exit code is 0 if every case passed, 1 if any
 failed, and 2 for a bad option or file.
+
+A cases file that ends after a whole line is a smaller suite, so `head` can pick the hardest cases.
+`check` can't tell such a file from one whose writing failed there.
 
 ## How sure it is
 
