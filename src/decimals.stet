@@ -6,6 +6,7 @@ import big { Nat, power }
 part proofs/decimals
 
 pub type Digits = Text where is_significand(it)
+pub type DigitCount = i32 where it >= 1
 
 // The number whose first digit is worth 10^exponent, so "125" with the exponent 2 is 1.25e2.
 pub data Scientific { digits: Digits, exponent: i32 }

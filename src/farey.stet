@@ -5,6 +5,7 @@
 // Euclid's algorithm on a and b finds the two on either side of the ratio, and a Walk goes outward
 // from each.
 import big { Integer, Nat }
+import ./nats { quotient }
 
 // A fraction j / d in its lowest terms. Its residue is `d * a - j * b`, which is the long product
 // `d * a` modulo b, and says how far the fraction is from the ratio. Only j's parity is needed.
@@ -62,9 +63,4 @@ pub fn Walk.advance(edit self) {
   }
 
   @behind = replace(edit @current, next)
-}
-
-pub fn quotient(dividend: Nat, divisor: Nat) -> Nat {
-  division = dividend.div_rem(divisor) else panic("a divisor is positive")
-  take division.quotient
 }

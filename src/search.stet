@@ -6,12 +6,11 @@
 // on one side of their midpoints from the hardest to the easiest, and merging the walks skips none.
 import big { Nat, power }
 import ./cases { Case }
-import ./decimals { Digits, Scientific }
-import ./farey { Fraction, Walk, quotient }
+import ./decimals { DigitCount, Digits, Scientific }
+import ./farey { Fraction, Walk }
 import ./floats { Format }
+import ./nats { ends_in_zero, minus_one, one, quotient, ten_to }
 import ./scales { Grid, Scale }
-
-pub type DigitCount = i32 where it >= 1
 
 pub data Target { format: Format, exponent: i32, digit_count: DigitCount }
   where format.min_exponent <= exponent <= format.max_exponent
@@ -113,7 +112,7 @@ fn Target.bands(self) -> List<Band> {
   claim every band in result { @covers(band.first.value(), band.last.value()) }
 
   scale = Scale(Int(@exponent) - (@digit_count - 1))
-  var first = Nat.from_u64(10).pow(@digit_count - 1)
+  var first = ten_to(@digit_count - 1)
   highest = minus_one(first.mul(Nat.from_u64(10)))
   spec lowest = first.value()
   low_shift = scale.float_shift(@format, first)
@@ -173,7 +172,7 @@ fn Band.odd_multiples(self, base: Nat, take last: Nat) -> Multiples? {
   claim if result is some(found) { @covers(found.next.value(), found.last.value()) }
 
   // Every multiple would end in 0, and there may be far too many to try.
-  if quotient(base, Nat.from_u64(10)).mul(Nat.from_u64(10)) == base { return none }
+  if ends_in_zero(base) { return none }
 
   below = quotient(minus_one(@first), base)
   times = below.add(Nat.from_u64(if below.is_odd() { 2 } else { 1 }))
@@ -195,9 +194,6 @@ fn Multiples.next_digits(edit self) -> Digits? {
 
   none
 }
-
-fn one() -> Nat { Nat.from_u64(1) }
-fn minus_one(n: Nat) -> Nat { n.checked_sub(one()) else panic("the number is positive") }
 
 fn lesser(take a: Nat, b: Nat) -> Nat {
   if a.compare(b) <= 0 { a } else { b }
