@@ -28,6 +28,12 @@ pub spec fn denominator_of(number: Scientific) -> Int {
   power(10, number.digits.size - 1 - number.exponent)
 }
 
+// The decimal is above this float, and under the next.
+pub spec fn is_inside(format: Format, number: Scientific, below: Int) -> Bool {
+  denominator_of(number) * float_units(format, below) < numerator_of(format, number)
+    and numerator_of(format, number) < denominator_of(number) * float_units(format, below + 1)
+}
+
 // How far a float is from the number `numerator / denominator`, times that denominator.
 spec fn miss_of(format: Format, numerator: Int, denominator: Int, bits: Int) -> Int {
   (numerator - denominator * float_units(format, bits)).abs()
@@ -62,10 +68,7 @@ pub fn judge(format: Format, number: Scientific, bits: Int) -> Verdict {
   claim (result == :tie)
     == (is_nearest(format, number, bits) and has_rival(format, number, bits) and bits % 2 == 0)
 
-  scale = number.scale()
-  ten = Integer.from_int(10)
-  numerator = number.significand().to_integer().mul(ten.pow(max(scale, 0))).shl(format.unit_bits)
-  denominator = ten.pow(max(-scale, 0))
+  (numerator, denominator) = in_units(format, number)
 
   // Each is -1, 0 or 1 as these bits are nearer than that neighbor, as near or farther.
   own = measure_miss(format, numerator, denominator, bits)
@@ -89,12 +92,38 @@ pub fn judge(format: Format, number: Scientific, bits: Int) -> Verdict {
   }
 }
 
+pub fn is_between(format: Format, number: Scientific, below: Int) -> Bool {
+  require 0 <= below < format.infinity()
+  claim result == is_inside(format, number, below)
+
+  (numerator, denominator) = in_units(format, number)
+  times_float(format, denominator, below).compare(numerator) < 0
+    and numerator.compare(times_float(format, denominator, below + 1)) < 0
+}
+
+fn in_units(format: Format, number: Scientific) -> (Integer, Integer) {
+  claim result.0.value() == numerator_of(format, number)
+  claim result.1.value() == denominator_of(number)
+
+  scale = number.scale()
+  ten = Integer.from_int(10)
+  numerator = number.significand().to_integer().mul(ten.pow(max(scale, 0))).shl(format.unit_bits)
+  (numerator, ten.pow(max(-scale, 0)))
+}
+
 fn measure_miss(format: Format, numerator: Integer, denominator: Integer, bits: Int) -> Integer {
   require 0 <= bits <= format.infinity()
   claim result.value() == miss_of(format, numerator.value(), denominator.value(), bits)
 
+  numerator.sub(times_float(format, denominator, bits)).abs()
+}
+
+fn times_float(format: Format, factor: Integer, bits: Int) -> Integer {
+  require 0 <= bits <= format.infinity()
+  claim result.value() == factor.value() * float_units(format, bits)
+
   float = format.decode(bits)
-  numerator.sub(denominator.mul_int(Int(float.significand)).shl(float.shift)).abs()
+  factor.mul_int(Int(float.significand)).shl(float.shift)
 }
 
 // A later bit pattern is a larger float, even where the exponent changes.
