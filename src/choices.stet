@@ -74,7 +74,35 @@ pub fn Choice.numbers(self) -> List<i32> {
   numbers.keys()
 }
 
+// A choice of digit counts, in which an item may also be the word `full`.
+pub data DigitChoice { counts: Choice, has_full: Bool }
+
+pub DigitChoice is Shown, FromText {
+  misfit = "has to be numbers, rising ranges or full, such as 15..17,19,full"
+
+  fn text(self) -> Text {
+    if not @has_full { return @counts.text() }
+    if @counts.spans.is_empty() { "full" } else { "{@counts},full" }
+  }
+
+  fn read(text: Str) -> DigitChoice? {
+    var spans = List<Span>(), has_full = false
+    for part in text.split(',') {
+      if part == "full" { has_full = true } else { spans.extend((try Choice.read(part)).spans) }
+    }
+
+    DigitChoice { counts: Choice { spans }, has_full }
+  }
+}
+
 test "reads numbers and ranges" {
   expect Choice.read("-3..-1,7,-2..0")?.numbers() == [-3, -2, -1, 7, 0]
   expect Choice.read(each("", "1,", "2..1", "1..", "..1", "1..2..3", "x", "3000000000")) is none
+}
+
+test "reads full as an item, but not as an end of a range" {
+  expect DigitChoice.read("full,3..5,full,7")?.text() == "3..5,7..7,full"
+  expect DigitChoice.read("full")?.text() == "full"
+  expect DigitChoice.read("7")?.text() == "7..7"
+  expect DigitChoice.read(each("", "full,", "1..full", "full..9", "full..full", "Full")) is none
 }

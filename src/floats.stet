@@ -33,6 +33,12 @@ pub fn Format.decode(self, bits: Int) -> Float {
   Float { significand: u64(@binade_size() + fraction), shift: field - 1 }
 }
 
+// The bits of zero, of every power of two, and of infinity.
+pub fn Format.edges(self) -> List<Int> {
+  subnormal = List.filled_by(@fraction_bits, place => 1 << place)
+  subnormal + List.filled_by(1 << @exponent_bits, field => field * @binade_size())
+}
+
 pub fn Format.hex_digits(self) -> Int { (1 + @exponent_bits + @fraction_bits) / 4 }
 
 // The largest bit pattern that fits, in which even the sign is set.
@@ -52,4 +58,10 @@ test "decodes zero, the smallest float, one and infinity" {
     == Float { significand: 1 << 52, shift: 1074 - 52 }
   expect Format.f32.decode(0x3f80_0000) == Float { significand: 1 << 23, shift: 149 - 23 }
   expect Format.f16.decode(0x7c00) == Float { significand: 1 << 10, shift: 24 + 16 - 10 }
+}
+
+test "the edges are zero, infinity and every power of two" {
+  var expected: List<F64> = [0.0, F64.from_bits(1)]
+  while expected.last() is some(last) and last < F64.infinity() { expected.push(2.0 * last) }
+  expect Format.f64.edges().sorted() == expected.map(float => Int(float.bits()))
 }

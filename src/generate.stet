@@ -53,7 +53,7 @@ fn cases_for(target: Target, near_count: Size, tie_count: Size) -> List<Case> {
   search.ties(target, tie_count) + search.near_misses(target, near_count)
 }
 
-fn rank(take found: List<Case>) -> Suite {
+pub fn rank(take found: List<Case>) -> Suite {
   claim identical(result.cases, found)
 
   var ranking = List.filled_by(found.size, at => at)

@@ -2,7 +2,9 @@
 import cli
 import io
 import system
-import ./choices { Choice }
+import ./around { Lengths }
+import ./choices { Choice, DigitChoice }
+import ./decimals { DigitCount }
 import ./exam { Exam, Problem }
 import ./floats { Format }
 import ./generate
@@ -11,6 +13,7 @@ import ./search { Target }
 // Finds the decimals that are hardest to round to a float.
 type Command =
   | generate(Generate)  // write cases, ranked from the hardest
+  | around(Around)      // write the hardest cases beside some floats (default: the format's edges)
   // report a parser's failures, given lines of DECIMAL HEX-BITS
   | check(cases: cli.File, answers: cli.FileOrDash?)
 
@@ -19,6 +22,12 @@ data Generate {
   digits: List<Choice>,     // significant digits, as in 17,19..21 (default: 15..20)
   count: Size = 10,         // near misses for each exponent and digit count
   ties: Size = 2,           // exact ties for each exponent and digit count, where there are any
+  format: Format = :f64,
+}
+
+data Around {
+  // significant digits, where full is as many as the midpoint has (default: 15..20,full)
+  digits: List<DigitChoice>,
   format: Format = :f64,
 }
 
@@ -31,6 +40,8 @@ Generate is cli.Cli {
   ties as "-t --ties N",
   format as "-f --format"
 }
+
+Around is cli.Cli { digits as "-d --digits LIST", format as "-f --format" }
 
 // The command couldn't be carried out, for a reason that the user can mend.
 type Refusal { message: Text }
@@ -62,19 +73,35 @@ fn Generate.targets(self) -> List<Target> {
     fail Refusal { message: "{@format.name} has midpoints only at --exponents {low}..{high}" }
   }
 
-  digits = choices.join(@digits) else Choice.between(15, 20)
-  if not digits.is_within(1, Int.max_value()) {
-    fail Refusal { message: "--digits has to be at least 1" }
-  }
-
-  digit_counts = digits.numbers()
+  digit_counts = chosen_digit_counts(@digits)
   exponents.numbers().flat_map(exponent => {
     digit_counts.map(digit_count => Target { format: @format, exponent, digit_count })
   })
 }
 
+fn chosen_digit_counts(lists: [Choice]) -> List<DigitCount> {
+  digits = choices.join(lists) else Choice.between(15, 20)
+  if not digits.is_within(1, Int.max_value()) {
+    fail Refusal { message: "--digits has to be at least 1" }
+  }
+
+  digits.numbers().map(number => DigitCount(number))
+}
+
 fn run_generate(options: Generate) -> u8 {
   print_suite(generate.suite(options.targets(), options.count, options.ties))
+  0
+}
+
+fn Around.lengths(self) -> Lengths {
+  Lengths {
+    counts: chosen_digit_counts(@digits.map(list => list.counts)),
+    has_full: @digits.is_empty() or @digits.any(list => list.has_full),
+  }
+}
+
+fn run_around(options: Around) -> u8 {
+  print_suite(around.suite(options.format, options.format.edges(), options.lengths()))
   0
 }
 
@@ -118,6 +145,7 @@ fn main() -> u8 {
   command = cli.read<Command>("halfway") catch e { return cli.report(e) }
   match command {
     :generate(options) => run_generate(options)
+    :around(options) => run_around(options)
     :check(cases, answers) => run_check(cases.path(), answers?.path())
   } catch failure {
     match failure {

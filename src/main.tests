@@ -268,3 +268,45 @@ test "check refuses a case that's far above the largest double" with scenarios {
       == refusal("line 1 of the cases: the decimal is outside the format's range")
   })
 }
+
+test "around takes the format's edges if no float is named" with scenarios {
+  suite = """
+    # decimal\tbits\tkind\thardness
+    3e-8\t0001\tnear-above\t7.24
+    9e-8\t0002\tnear-above\t7.24
+    5e-7\t0008\tnear-below\t6.25
+    1e-6\t0011\tnear-above\t5.90
+    9e-7\t000f\tnear-below\t5.27
+    2e-7\t0003\tnear-below\t4.60
+    8e-8\t0001\tnear-below\t3.25
+    2e-8\t0000\tnear-below\t1.60
+    """
+  with_tool(() => {
+    expect run_command("around -f f16 -d 1") == CommandResult { stdout: "{suite}\n" }
+  })
+}
+
+test "around has the defaults that its help gives" with scenarios {
+  with_tool(() => {
+    expect run_command("around -f f16") == run_command("around -f f16 -d 15..20,full")
+  })
+}
+
+test "around lists a decimal once, however its digit count is named" with scenarios {
+  with_tool(() => {
+    // No midpoint between halves has more than 22 digits.
+    expect run_command("around -f f16 -d full,1..9 -d 5..22,full")
+      == run_command("around -f f16 -d 1..22")
+  })
+}
+
+test "a bad list of digit counts is refused, and only around takes full" with scenarios {
+  with_tool(() => {
+    expect run_command("around -d 0,full -d 1") == refusal("--digits has to be at least 1")
+    expect run_command("around -d 1..full -d 1") == refusal(
+      "--digits has to be numbers, rising ranges or full, such as 15..17,19,full (see --help)"
+    )
+    expect run_command("generate -d full")
+      == refusal("--digits has to be numbers or rising ranges, such as 15..17,19 (see --help)")
+  })
+}
