@@ -6,12 +6,15 @@ import ./floats { Format }
 import ./gaps { Gap }
 import ./generate { Suite }
 
-// `full` is the digit count of each midpoint, when it's written exactly. No count is repeated.
-pub data Lengths { counts: List<DigitCount>, has_full: Bool }
+pub data Request {
+  format: Format,
+  floats: List<Int>,               // by their bits
+  digit_counts: List<DigitCount>,  // each once
+  has_full: Bool,                  // Each midpoint's own digit count is wanted too.
+}
 
-// The floats are given by their bits.
-pub fn suite(format: Format, named: [Int], lengths: Lengths) -> Suite {
-  groups = parallel.map(gaps_beside(format, named), below => cases_in(Gap(format, below), lengths))
+pub fn suite(request: Request) -> Suite {
+  groups = parallel.map(request.gaps(), below => request.cases_in(below))
 
   var found = List<Case>()
   for group in take groups { found.append(group) }
@@ -19,21 +22,19 @@ pub fn suite(format: Format, named: [Int], lengths: Lengths) -> Suite {
 }
 
 // The lower float of each gap, once. Gaps don't overlap, so no decimal is found twice.
-fn gaps_beside(format: Format, named: [Int]) -> List<Int> {
+fn Request.gaps(self) -> List<Int> {
   var lower_floats = Set<Int>()
-  for bits in named {
+  for bits in @floats {
     if bits > 0 { lower_floats.add(bits - 1) }
-    if bits < format.infinity() { lower_floats.add(bits) }
+    if bits < @format.infinity() { lower_floats.add(bits) }
   }
 
   lower_floats.keys()
 }
 
-fn cases_in(gap: Gap, lengths: Lengths) -> List<Case> {
-  var found = List<Case>()
-  for digit_count in lengths.counts { found.append(gap.cases(digit_count)) }
-
-  full = i32(gap.midpoint.digits.size)
-  if lengths.has_full and not lengths.counts.has(full) { found.append(gap.cases(full)) }
-  found
+fn Request.cases_in(self, below: Int) -> List<Case> {
+  gap = Gap(@format, below)
+  var digit_counts = copy @digit_counts
+  if @has_full { digit_counts.push_unique(i32(gap.midpoint.digits.size)) }
+  digit_counts.flat_map(digit_count => gap.cases(digit_count))
 }

@@ -100,11 +100,8 @@ spec fn hex_value(word: [u8]) -> Int? {
 
 fn is_ignored(line: Str) -> Bool { line.trim().is_empty() or line.starts_with("#") }
 
-// There may be any number of zeros at the start. JavaScript's `toString(16)` leaves them all out,
-// and C's `%016llx` pads a single to the width of a double.
 fn parse_bits(format: Format, text: Str) -> u64? {
-  digits = text.strip_prefix("0x") else text.trim_prefix("0X")
-  bits = try digits.parse_digits_u64(16)
+  bits = try floats.parse_hex(text)
   if bits <= format.max_bits() { bits } else { none }
 }
 

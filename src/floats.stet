@@ -46,6 +46,13 @@ pub fn Format.max_bits(self) -> u64 { u64.max_value() >> (64 - 4 * @hex_digits()
 
 pub fn Format.hex(self, bits: u64) -> Text { bits.hex(@hex_digits()) }
 
+// There may be any number of zeros at the start. JavaScript's `toString(16)` leaves them all out,
+// and C's `%016llx` pads a single to the width of a double.
+pub fn parse_hex(text: Str) -> u64? {
+  digits = text.strip_prefix("0x") else text.trim_prefix("0X")
+  digits.parse_digits_u64(16)
+}
+
 test "infinity has its standard bit pattern" {
   expect Format.all.map(format => format.hex(u64(format.infinity())))
     == ["7ff0000000000000", "7f800000", "7c00"]

@@ -2,12 +2,13 @@
 import cli
 import io
 import system
-import ./around { Lengths }
+import ./around { Request }
 import ./choices { Choice, DigitChoice }
 import ./decimals { DigitCount }
 import ./exam { Exam, Problem }
 import ./floats { Format }
 import ./generate
+import ./names { BitList }
 import ./search { Target }
 
 // Finds the decimals that are hardest to round to a float.
@@ -26,6 +27,8 @@ data Generate {
 }
 
 data Around {
+  // floats by their bits in hex, as in 0,3c00..3c03
+  bits: List<BitList>,
   // significant digits, where full is as many as the midpoint has (default: 15..20,full)
   digits: List<DigitChoice>,
   format: Format = :f64,
@@ -41,7 +44,9 @@ Generate is cli.Cli {
   format as "-f --format"
 }
 
-Around is cli.Cli { digits as "-d --digits LIST", format as "-f --format" }
+Around is cli.Cli {
+  bits as "-b --bits LIST", digits as "-d --digits LIST", format as "-f --format"
+}
 
 // The command couldn't be carried out, for a reason that the user can mend.
 type Refusal { message: Text }
@@ -93,15 +98,21 @@ fn run_generate(options: Generate) -> u8 {
   0
 }
 
-fn Around.lengths(self) -> Lengths {
-  Lengths {
-    counts: chosen_digit_counts(@digits.map(list => list.counts)),
-    has_full: @digits.is_empty() or @digits.any(list => list.has_full),
+// Every list is checked before any is expanded, so a huge range can't hold up a refusal.
+fn Around.request(self) -> Request {
+  if not @bits.all(list => list.fits(@format)) {
+    infinity = @format.hex(u64(@format.infinity()))
+    fail Refusal { message: "--bits can't be above {infinity}, which is {@format.name}'s infinity" }
   }
+
+  digit_counts = chosen_digit_counts(@digits.map(list => list.counts))
+  has_full = @digits.is_empty() or @digits.any(list => list.has_full)
+  named = if @bits.is_empty() { @format.edges() } else { names.named_floats(@format, @bits) }
+  Request { format: @format, floats: named, digit_counts, has_full }
 }
 
 fn run_around(options: Around) -> u8 {
-  print_suite(around.suite(options.format, options.format.edges(), options.lengths()))
+  print_suite(around.suite(options.request()))
   0
 }
 

@@ -310,3 +310,37 @@ test "a bad list of digit counts is refused, and only around takes full" with sc
       == refusal("--digits has to be numbers or rising ranges, such as 15..17,19 (see --help)")
   })
 }
+
+test "around lists a midpoint's cases once, however many floats share it" with scenarios {
+  with_tool(() => {
+    expect run_command("around -f f16 -b 0..2,1 -b 2 -b 7bff..7c00")
+      == run_command("around -f f16 -b 0,2,7bff")
+  })
+}
+
+test "around prints just the header if there are no cases" with scenarios {
+  with_tool(() => {
+    expect run_command("around -f f16 -b 3c00 -d 1..3") == CommandResult { stdout: generate.header }
+  })
+}
+
+test "around refuses bad bits that good ones follow" with scenarios {
+  with_tool(() => {
+    expect run_command("around -f f16 -b 7bff..7c01 -b 3c00")
+      == refusal("--bits can't be above 7c00, which is f16's infinity")
+    expect run_command("around -b 0..ffffffffffffffff -b 1")
+      == refusal("--bits can't be above 7ff0000000000000, which is f64's infinity")
+    expect run_command("around -b 2..1 -b 1") == refusal(
+      "--bits has to be floats' bits in hex or rising ranges, such as 0,3c00..3c03 (see --help)"
+    )
+  })
+}
+
+test "around refuses a bad list at once, even beside a huge one" with scenarios {
+  with_tool(() => {
+    expect run_command("around -b 0..7ff0000000000000 -d 0")
+      == refusal("--digits has to be at least 1")
+    expect run_command("around -f f16 -b 7c01 -d 1..2000000000")
+      == refusal("--bits can't be above 7c00, which is f16's infinity")
+  })
+}
