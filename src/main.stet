@@ -8,7 +8,7 @@ import ./decimals { DigitCount }
 import ./exam { Exam, Problem }
 import ./floats { Format }
 import ./generate
-import ./names { BitList }
+import ./names { BitList, ValueList }
 import ./search { Target }
 
 // Finds the decimals that are hardest to round to a float.
@@ -29,6 +29,8 @@ data Generate {
 data Around {
   // floats by their bits in hex, as in 0,3c00..3c03
   bits: List<BitList>,
+  // the floats that these decimals round to, as in .1,65504,1e-23
+  values: List<ValueList>,
   // significant digits, where full is as many as the midpoint has (default: 15..20,full)
   digits: List<DigitChoice>,
   format: Format = :f64,
@@ -45,7 +47,10 @@ Generate is cli.Cli {
 }
 
 Around is cli.Cli {
-  bits as "-b --bits LIST", digits as "-d --digits LIST", format as "-f --format"
+  bits as "-b --bits LIST",
+  values as "-v --values LIST",
+  digits as "-d --digits LIST",
+  format as "-f --format"
 }
 
 // The command couldn't be carried out, for a reason that the user can mend.
@@ -107,7 +112,12 @@ fn Around.request(self) -> Request {
 
   digit_counts = chosen_digit_counts(@digits.map(list => list.counts))
   has_full = @digits.is_empty() or @digits.any(list => list.has_full)
-  named = if @bits.is_empty() { @format.edges() } else { names.named_floats(@format, @bits) }
+  named = if @bits.is_empty() and @values.is_empty() {
+    @format.edges()
+  } else {
+    names.named_floats(@format, @bits, @values)
+  }
+
   Request { format: @format, floats: named, digit_counts, has_full }
 }
 

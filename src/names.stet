@@ -1,5 +1,6 @@
 // The lists that name floats on the command line.
 import ./floats { Format, parse_hex }
+import ./values { Value }
 
 // It includes both of its ends.
 pub data BitSpan { low: u64, high: u64 } where low <= high
@@ -32,8 +33,23 @@ pub fn BitList.fits(self, format: Format) -> Bool {
   @spans.all(span => span.high <= format.infinity())
 }
 
+// Decimals, such as `.1,65504,1e23`.
+pub data ValueList { values: List<Value> }
+
+pub ValueList is Shown, FromText {
+  misfit = "has to be decimals with no sign in front, such as .1,65504,1e-23"
+
+  fn text(self) -> Text { @values.map(value => value.text()).join(",") }
+
+  fn read(text: Str) -> ValueList? {
+    var found = List<Value>()
+    for part in text.split(',') { found.push(try Value.read(part)) }
+    ValueList { values: found }
+  }
+}
+
 // The bits of each float once, however many lists name it.
-pub fn named_floats(format: Format, bit_lists: [BitList]) -> List<Int> {
+pub fn named_floats(format: Format, bit_lists: [BitList], value_lists: [ValueList]) -> List<Int> {
   require bit_lists.all(list => list.fits(format))
 
   var named = Set<Int>()
@@ -41,5 +57,6 @@ pub fn named_floats(format: Format, bit_lists: [BitList]) -> List<Int> {
     for bits in Int(span.low)..=Int(span.high) { named.add(bits) }
   }
 
+  for value in value_lists.flat_map(list => list.values) { named.add(value.round(format)) }
   named.keys()
 }
