@@ -1,10 +1,10 @@
 #!/bin/sh
-# Runs large suites through both commands. A search that stalled on some exponent would hang here.
+# Runs large suites through each command. A search that stalled on some exponent would hang here.
 set -eu
 
 # Checks a suite against its own bits, and then with the last answer missing.
 round_trip() {
-  "$PROGRAM" generate "$@" > cases
+  "$PROGRAM" "$@" > cases
   total=$(grep -vc '^#' cases)
   cut -f 1,2 cases > answers
   [ "$("$PROGRAM" check cases answers)" = "# 0 of $total cases failed" ]
@@ -15,14 +15,24 @@ round_trip() {
   grep -qx "# 1 of $total cases failed" report
 }
 
-round_trip --digits 1..40
+round_trip generate --digits 1..40
 [ "$total" -gt 250000 ]
 
-round_trip --exponents 0 --digits 17 --count 200000
+round_trip generate --exponents 0 --digits 17 --count 200000
 [ "$total" = 200000 ]
 
-round_trip --digits 768 --count 1 --ties 0
+round_trip generate --digits 768 --count 1 --ties 0
 [ "$total" = 633 ]
 
-round_trip --exponents -300 --digits 100000
+round_trip generate --exponents -300 --digits 100000
 [ "$total" = 10 ]
+
+round_trip around --format f16 --bits 0..7c00 --digits 1..8,full
+[ "$(grep -c tie cases)" = 31744 ]
+
+round_trip around --bits 0,7ff0000000000000 --digits 100000
+[ "$total" = 4 ]
+
+# Only the last of its 120,000 digits lifts this value over the midpoint.
+round_trip around --values "1.$(printf %0120000d 1)e23"
+"$PROGRAM" around --bits 44b52d02c7e14af7 | cmp - cases

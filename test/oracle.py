@@ -1,52 +1,16 @@
 #!/usr/bin/env python3
-"""Checks the built program against Python's fractions and its float parser.
+"""Checks generate and check against Python's fractions and its float parser.
 
 At real digit counts there are too many decimals to try. So to see that no harder one was left out,
 this looks for them by another method: it lists the points of a lattice that lie in a trapezoid. It
 finds the ties by solving a congruence for each last digit.
 """
 import math
-import os
 import struct
-import subprocess
-from collections import defaultdict, namedtuple
+from collections import defaultdict
 from fractions import Fraction
 
-Format = namedtuple("Format", "name precision min_log max_log")
-F64 = Format("f64", 53, -1022, 1023)
-F32 = Format("f32", 24, -126, 127)
-F16 = Format("f16", 11, -14, 15)
-
-
-def run(*arguments, text=None):
-    command = [os.environ["PROGRAM"], *arguments]
-    return subprocess.run(command, input=text, capture_output=True, text=True)
-
-
-def rows(output):
-    return [line.split("\t") for line in output.splitlines() if not line.startswith("#")]
-
-
-def spacing_at(format, x):
-    log = x.numerator.bit_length() - x.denominator.bit_length()
-    log -= Fraction(2) ** log > x
-    return Fraction(2) ** (max(log, format.min_log) - format.precision + 1)
-
-
-def midpoint_at(format, x):
-    spacing = spacing_at(format, x)
-    return (x // spacing + Fraction(1, 2)) * spacing
-
-
-def distance_of(format, x):
-    return abs(x / midpoint_at(format, x) - 1)
-
-
-def bits_of(format, x):
-    spacing = spacing_at(format, x)
-    rounded = round(x / spacing) * spacing
-    value = math.inf if rounded == 2 ** (format.max_log + 1) else float(rounded)
-    return struct.pack({F64: ">d", F32: ">f", F16: ">e"}[format], value).hex()
+from exact import F16, F32, F64, checked_ranking, distance_of, rows, run, spacing_at
 
 
 def bands(format, unit, digits):
@@ -141,28 +105,16 @@ def smallest_ties(format, exponent, digits, count):
 def check_suite(format, exponents, digit_counts, count, tie_count=2):
     result = run("generate", "-f", format.name, "-n", str(count), "-t", str(tie_count),
                  "-e", ",".join(map(str, exponents)), "-d", ",".join(map(str, digit_counts)))
-    assert result.returncode == 0, result.stderr
 
-    ranking, ties, near_misses = [], defaultdict(list), defaultdict(list)
-    for text, bits, kind, hardness in rows(result.stdout):
-        x = Fraction(text)
-        mantissa, exponent = text.split("e")
-        digits = len(mantissa.replace(".", "").strip("0"))
-        assert int(exponent) in exponents and digits in digit_counts, text
-        assert bits == bits_of(format, x), text
-        assert format != F64 or bits == struct.pack(">d", float(text)).hex(), text
-
-        distance = distance_of(format, x)
-        ranking.append((distance, x))
+    ties, near_misses = defaultdict(list), defaultdict(list)
+    for distance, x, text in checked_ranking(format, result):
+        mantissa, power = text.split("e")
+        exponent, digits = int(power), len(mantissa.replace(".", "").strip("0"))
+        assert exponent in exponents and digits in digit_counts, text
         if distance == 0:
-            assert (kind, hardness) == ("tie", "inf"), text
-            ties[int(exponent), digits].append(x)
-            continue
-        assert kind == ("near-above" if x > midpoint_at(format, x) else "near-below"), text
-        score = math.log2(distance.denominator) - math.log2(distance.numerator)
-        assert abs(float(hardness) - score) < 0.005001, text
-        near_misses[int(exponent), digits].append((distance, x))
-    assert all(a < b for a, b in zip(ranking, ranking[1:])), "the cases are out of order"
+            ties[exponent, digits].append(x)
+        else:
+            near_misses[exponent, digits].append((distance, x))
 
     for exponent in exponents:
         for digits in digit_counts:
