@@ -10,4 +10,8 @@ pub fn quotient(dividend: Nat, divisor: Nat) -> Nat {
   take division.quotient
 }
 
-pub fn ends_in_zero(n: Nat) -> Bool { quotient(n, Nat.from_u64(10)).mul(Nat.from_u64(10)) == n }
+pub fn ends_in_zero(n: Nat) -> Bool {
+  claim result == (n.value() % 10 == 0)
+
+  quotient(n, Nat.from_u64(10)).mul(Nat.from_u64(10)).compare(n) == 0
+}

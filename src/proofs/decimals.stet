@@ -83,3 +83,10 @@ pub proof fn value_gives_size(digits: Digits, size: Int) {
     tens_ascend(min(size, digits.size), max(size, digits.size) - 1)
   }
 }
+
+pub proof fn size_gives_value(digits: Digits) {
+  claim power(10, digits.size - 1) <= value_of_digits(digits, 10) < power(10, digits.size)
+  claim value_of_digits(digits, 10) % 10 != 0
+
+  fills_width(digits, digits.size)
+}

@@ -1,6 +1,6 @@
 part of scales
 
-proof fn tens_split(n: Int) {
+pub proof fn tens_split(n: Int) {
   claim big.power(10, n) == big.power(5, n) * big.power(2, n)
   decreases max(n, 0)
 
