@@ -42,6 +42,13 @@ spec fn is_as_close(format: Format, below: Int, a: Scientific, b: Scientific) ->
     <= offset(format, b, below).abs() * denominator_of(a)
 }
 
+// It takes this many digits to write the gap's midpoint exactly.
+pub spec fn is_full(format: Format, below: Int, digit_count: Int) -> Bool {
+  any exact: Scientific {
+    offset(format, exact, below) == 0 and exact.digits.size == digit_count
+  }
+}
+
 pub fn Gap.new(format: Format, below: Int) -> Gap {
   require 0 <= below < format.infinity()
   claim result.format == format and result.below == below

@@ -40,7 +40,11 @@ pub fn suite(targets: [Target], near_count: Size, tie_count: Size) -> Suite {
     targets.flat_map(target => cases_for(target, near_count, tie_count)),
   )
 
-  groups = parallel.map(targets, target => cases_for(target, near_count, tie_count))
+  rank_together(parallel.map(targets, target => cases_for(target, near_count, tie_count)))
+}
+
+pub fn rank_together(take groups: List<List<Case>>) -> Suite {
+  claim identical(result.cases, groups.flat_map(group => group))
 
   var found = List<Case>()
   for group in take groups { found.append(group) }
@@ -53,7 +57,7 @@ fn cases_for(target: Target, near_count: Size, tie_count: Size) -> List<Case> {
   search.ties(target, tie_count) + search.near_misses(target, near_count)
 }
 
-pub fn rank(take found: List<Case>) -> Suite {
+fn rank(take found: List<Case>) -> Suite {
   claim identical(result.cases, found)
 
   var ranking = List.filled_by(found.size, at => at)

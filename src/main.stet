@@ -105,6 +105,20 @@ fn run_generate(options: Generate) -> u8 {
 
 // Every list is checked before any is expanded, so a huge range can't hold up a refusal.
 fn Around.request(self) -> Request {
+  // The request has just the floats and the digit counts that are in any of the lists.
+  claim if succeeds { result.format == @format }
+  claim if succeeds and not (@bits.is_empty() and @values.is_empty()) {
+    every bits: Int {
+      result.floats.has(bits) == names.is_named(@format, @bits, @values, bits)
+    }
+  }
+
+  claim if succeeds and not @digits.is_empty() {
+    result.has_full == (any list in @digits { list.has_full }) and every length: DigitCount {
+      result.digit_counts.has(length) == any list in @digits { list.counts.has(length) }
+    }
+  }
+
   if not @bits.all(list => list.fits(@format)) {
     infinity = @format.hex(u64(@format.infinity()))
     fail Refusal { message: "--bits can't be above {infinity}, which is {@format.name}'s infinity" }

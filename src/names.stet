@@ -48,15 +48,50 @@ pub ValueList is Shown, FromText {
   }
 }
 
+pub spec fn is_named(
+  format: Format,
+  bit_lists: [BitList],
+  value_lists: [ValueList],
+  bits: Int,
+) -> Bool {
+  (any list in bit_lists {
+    any span in list.spans { span.low <= bits <= span.high }
+  })
+    or any list in value_lists {
+      any value in list.values { value.round(format) == bits }
+    }
+}
+
 // The bits of each float once, however many lists name it.
 pub fn named_floats(format: Format, bit_lists: [BitList], value_lists: [ValueList]) -> List<Int> {
   require bit_lists.all(list => list.fits(format))
-
-  var named = Set<Int>()
-  for span in bit_lists.flat_map(list => list.spans) {
-    for bits in Int(span.low)..=Int(span.high) { named.add(bits) }
+  claim every bits: Int {
+    result.has(bits) == is_named(format, bit_lists, value_lists, bits)
   }
 
-  for value in value_lists.flat_map(list => list.values) { named.add(value.round(format)) }
+  var named = bits_in(bit_lists.flat_map(list => list.spans))
+  named.extend(value_lists.flat_map(list => list.values).map(value => value.round(format)))
   named.keys()
+}
+
+fn bits_in(spans: [BitSpan]) -> Set<Int> {
+  claim every bits: Int {
+    result.has(bits) == any span in spans { span.low <= bits <= span.high }
+  }
+
+  var found = Set<Int>()
+  for at, span in spans {
+    invariant every n: Int {
+      found.has(n) == any done in spans[..at] { done.low <= n <= done.high }
+    }
+
+    spec earlier = found
+    for bits in Int(span.low)..=Int(span.high) {
+      invariant every n: Int { found.has(n) == (earlier.has(n) or span.low <= n < bits) }
+
+      found.add(bits)
+    }
+  }
+
+  found
 }

@@ -172,3 +172,11 @@ proof fn midpoint_is_closest(gap: Gap) {
 
   confirm.floats_ascend(gap.format, gap.below, gap.below + 1)
 }
+
+pub proof fn midpoint_gives_full(gap: Gap) {
+  claim every size: Int {
+    is_full(gap.format, gap.below, size) == (size == gap.midpoint.digits.size)
+  }
+
+  midpoint_is_closest(gap)
+}
