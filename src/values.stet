@@ -1,8 +1,13 @@
 // Decimals as people write them, such as `01.50E+23`, and the floats that they round to.
+import big { power }
 import decimal
 import ./cases { Case }
+import ./confirm { denominator_of, float_units, is_rounding, miss, numerator_of }
 import ./decimals { Digits, Scientific }
 import ./floats { Format }
+import ./midpoints { is_under }
+
+part proofs/values
 
 // The exponent is that of the first digit, as in a Scientific, but may be far larger.
 pub type Value = zero | positive(digits: Digits, exponent: Int)
@@ -30,6 +35,17 @@ pub Value is Shown, FromText {
 
 // The bits of the nearest float, which may be zero or infinity.
 pub fn Value.round(self, format: Format) -> Int {
+  claim if self == :zero { result == 0 }
+  claim every number: Scientific {
+    if self is :positive(text, place) and number.digits == text and number.exponent == place {
+      is_rounding(format, number, result)
+    }
+  } by {
+    tiny_rounds_to_zero(format, number)
+    huge_is_past_last_gap(format, number)
+    past_last_gap_overflows(format, number)
+  }
+
   :positive(digits, exponent) = self else return 0
 
   // These are under the lowest midpoint, or over the highest.

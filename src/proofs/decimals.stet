@@ -66,7 +66,7 @@ pub proof fn spelling_gives_order(a: Scientific, b: Scientific) {
   }
 }
 
-proof fn tens_ascend(low: Int, high: Int) {
+pub proof fn tens_ascend(low: Int, high: Int) {
   require low <= high
   claim power(10, low) <= power(10, high)
   decreases high - low
