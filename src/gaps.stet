@@ -67,11 +67,8 @@ pub fn Gap.new(format: Format, below: Int) -> Gap {
 fn to_scientific(take significand: Nat, scale: Int) -> Scientific {
   claim has_value(result, (old significand).value(), scale)
 
-  spec whole = significand.value()
   var zeros = 0
   while ends_in_zero(significand) {
-    invariant zeros >= 0 and significand.value() * power(10, zeros) == whole
-
     significand = quotient(significand, Nat.from_u64(10))
     zeros += 1
   }

@@ -80,11 +80,7 @@ fn bits_in(spans: [BitSpan]) -> Set<Int> {
   }
 
   var found = Set<Int>()
-  for at, span in spans {
-    invariant every n: Int {
-      found.has(n) == any done in spans[..at] { done.low <= n <= done.high }
-    }
-
+  for span in spans {
     spec earlier = found
     for bits in Int(span.low)..=Int(span.high) {
       invariant every n: Int { found.has(n) == (earlier.has(n) or span.low <= n < bits) }

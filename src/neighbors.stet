@@ -11,7 +11,7 @@ pub fn before(number: Scientific, digit_count: DigitCount) -> Scientific {
     decimals.value_gives_size(result.digits, digit_count)
   }
 
-  claim result.is_less(number) by { quotients_give_order(number, result) }
+  claim result.is_less(number)
   claim every other: Scientific {
     if other.digits.size == digit_count and other.is_less(number) { not result.is_less(other) }
   } by {
@@ -40,7 +40,7 @@ pub fn after(number: Scientific, digit_count: DigitCount) -> Scientific {
     decimals.value_gives_size(result.digits, digit_count)
   }
 
-  claim number.is_less(result) by { quotients_give_order(number, result) }
+  claim number.is_less(result)
   claim every other: Scientific {
     if other.digits.size == digit_count and number.is_less(other) { not other.is_less(result) }
   } by {

@@ -40,8 +40,6 @@ proof fn halves_give_midpoint(
   scale_is_ignored(format, number, whole, min(twos, 0))
   scales.tens_split(-twos)
   ratios.twos_cancel(shift, format.unit_bits + 1)
-  prove power(10, -min(twos, 0)) == power(10, -twos)
-  prove 2 * whole * power(2, format.unit_bits) == odd * power(2, shift) * power(10, -twos)
   prove 2 * numerator_of(format, number) * power(10, -twos)
     == odd * power(2, shift) * denominator_of(number) * power(10, -twos)
 }
@@ -69,14 +67,6 @@ proof fn units_give_order(format: Format, a: Scientific, b: Scientific) {
     tens,
     numerator_of(format, b),
     denominator_of(b),
-  )
-  ratios.compare_alike(
-    numerator_of(format, b),
-    denominator_of(b),
-    b_whole * unit,
-    tens,
-    a_whole * unit,
-    tens,
   )
 }
 
@@ -113,8 +103,6 @@ proof fn closer_is_inside(gap: Gap, a: Scientific, b: Scientific) {
   width = float_units(gap.format, gap.below + 1) - float_units(gap.format, gap.below)
   (a_miss, b_miss) =
     (offset(gap.format, a, gap.below).abs(), offset(gap.format, b, gap.below).abs())
-  prove is_inside(gap.format, a, gap.below) == (a_miss < width * denominator_of(a))
-  prove is_inside(gap.format, b, gap.below) == (b_miss < width * denominator_of(b))
   if is_inside(gap.format, b, gap.below) {
     ratios.ordered_through(-width, 1, -b_miss, denominator_of(b), -a_miss, denominator_of(a))
   }

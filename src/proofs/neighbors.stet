@@ -19,10 +19,6 @@ proof fn rescaled_fills_width(number: Scientific, digit_count: Int) {
   size = number.digits.size
   decimals.size_gives_value(number.digits)
   big.exponents_add(10, min(size, digit_count), (size - digit_count).abs())
-  big.exponents_add(10, min(size, digit_count) - 1, (size - digit_count).abs())
-  prove power(10, digit_count - 1) * bottom <= top < power(10, digit_count) * bottom
-  big.at_most_quotient(power(10, digit_count - 1), top, bottom)
-  big.at_most_quotient(power(10, digit_count), top - 1, bottom)
 }
 
 // At the same exponent, a significand is placed by the quotients of the rescaled number.
@@ -37,14 +33,7 @@ proof fn quotients_give_order(number: Scientific, other: Scientific) {
     == (other.exponent > number.exponent
       or (other.exponent == number.exponent and significand > top / bottom))
 
-  rescaled_fills_width(number, other.digits.size)
-  if other.exponent == number.exponent {
-    big.at_most_quotient(significand, top, bottom)
-    big.at_most_quotient(significand, top - 1, bottom)
-  } else {
-    decimals.spelling_gives_order(number, other)
-    decimals.spelling_gives_order(other, number)
-  }
+  if other.exponent != number.exponent { decimals.spelling_gives_order(number, other) }
 }
 
 proof fn significands_give_order(a: Scientific, b: Scientific) {

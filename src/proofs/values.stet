@@ -2,11 +2,9 @@ part of values
 
 // The formats' exponents reach past their lowest and highest midpoints.
 proof fn exponents_span_midpoints(format: Format) {
-  claim 2 * power(2, format.unit_bits) <= power(10, -format.min_exponent) by { cases format }
+  claim 2 * power(2, format.unit_bits) <= power(10, -format.min_exponent)
   claim float_units(format, format.infinity())
-      <= power(10, format.max_exponent + 1) * power(2, format.unit_bits) by {
-    cases format
-  }
+    <= power(10, format.max_exponent + 1) * power(2, format.unit_bits)
 }
 
 proof fn tiny_rounds_to_zero(format: Format, number: Scientific) {
