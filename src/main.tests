@@ -474,3 +474,30 @@ test "around refuses a bad value that a good one follows" with scenarios {
     )
   })
 }
+
+type Length = Int where 1 <= it <= 40
+
+test "check passes a correct parser on what around wrote" (drawn: u64, length: Length)
+    with scenarios {
+  format: Format = each(:f64, :f32)
+  infinity = u64(format.infinity())
+  bits = "0,{format.hex(drawn % infinity)},{format.hex(infinity)}"
+  with_tool(() => {
+    cases = run_command("around -f {format.name} -b {bits} -d {length}").stdout
+    var answers = ""
+    for line in cases.lines()[1..] {
+      text = line.cut('\t').0
+      answer: u64 = if format == :f64 {
+        (text.to_float() else F64.infinity()).bits()
+      } else {
+        (text.to_f32() else F32.infinity()).bits()
+      }
+
+      answers.add("{text} {answer.hex(16)}\n")
+    }
+
+    write_file("cases", cases)
+    expect run_command("check cases", input: answers)
+      == CommandResult { stdout: "# 0 of {cases.lines().size - 1} cases failed\n" }
+  })
+}
