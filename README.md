@@ -5,7 +5,14 @@ that a faulty parser rounds the wrong way, and marks a parser's answers to them.
 
 Build it with `stet build -o tmp/halfway`, and put that file on your PATH.
 
-## Making cases
+Two commands make cases. They catch different faults, so a nightly job should run both.
+- Use `generate` to see whether a parser computes precisely enough. It searches whole exponents for
+  the short decimals that come closest to any midpoint.
+- Use `around` to aim at particular floats, such as one from a bug report, or the format's edges,
+  where parsers overflow and underflow. It also writes midpoints in full, which catches a parser
+  that ignores late digits.
+
+## Searching exponents: `generate`
 
     $ halfway generate --exponents 23,65 --digits 17 --count 2 --ties 1
     # decimal	bits	kind	hardness
@@ -35,6 +42,39 @@ The search is Euclid's algorithm on a power of ten and a power of two, followed 
 the decimals from the hardest down (src/search.stet). On four cores, the default 38,000 cases take
 0.1 s. A million take about 1.5 s and 330 MB, since they're ranked in memory. A huge request
 isn't refused. Only time and memory limit it, so `-d 1..2000000000` runs until memory is used up.
+
+## Aiming at floats: `around`
+
+    $ halfway around --values 1e23 --bits 7ff0000000000000 --digits 1,17
+    # decimal	bits	kind	hardness
+    1e23	44b52d02c7e14af6	tie	inf
+    9.9999999999999983e22	44b52d02c7e14af5	near-below	58.64
+    1.7976931348623158e308	7fefffffffffffff	near-below	57.65
+    9.9999999999999984e22	44b52d02c7e14af6	near-above	56.84
+    9.9999999999999999e22	44b52d02c7e14af6	near-below	56.47
+    1.7976931348623159e308	7ff0000000000000	near-above	54.12
+
+| Option | Meaning | Default |
+|-|-|-|
+| `-b`, `--bits` | Floats by their bits, up to infinity's, as in `0,3c00..0x3C03` | see below |
+| `-v`, `--values` | The floats that these decimals round to, as in `0,.5,01.50E+23` | see below |
+| `-d`, `--digits` | Significant digits, where `full` is as many as the midpoint has | `15..20,full` |
+| `-f`, `--format` | `f64`, `f32` or `f16` | `f64` |
+
+With neither `-b` nor `-v`, the floats are the format's edges: zero, infinity and every power of
+two, subnormal ones too. The lists can be repeated and mixed, they add up, and each is checked. Bits
+are spelled as an answer's may be (see below). A value may have any length and any exponent, and may
+round to zero or infinity. It can't have a sign in front, or be `inf` or a range.
+
+A float has a midpoint with each neighbor, so zero and infinity have one each. For each midpoint and
+digit count, `around` lists the largest decimal below the midpoint, the smallest above it, and the
+midpoint itself if it has that many digits. A case lies strictly between the midpoint's two floats
+and doesn't end in 0, so any of the three may not exist. If none does, only the header is printed,
+and `check` refuses such a file.
+
+The columns and the ranking are those of `generate`, and no decimal is listed twice. The default
+48,561 cases take 0.1 s, and a million short ones about 2 s and 250 MB. Here too a huge request
+isn't refused, so `-b 0..7ff0000000000000` runs until memory is used up.
 
 ## Checking a parser
 
@@ -83,6 +123,17 @@ A cases file that ends after a whole line is a smaller suite, so `head` can pick
   first at equal distances. This supposes that any two cases can be compared without a panic, such
   as running out of memory.
 
+**Proved of `around`** (src/around.stet, src/gaps.stet, src/values.stet and src/main.stet):
+- Each case has the chosen format and a chosen digit count, and lies strictly inside a gap beside a
+  chosen float. No decimal of its length in that gap is closer to the midpoint on its side.
+- For each such gap and digit count, `full` included, a side or the tie is left out only if there's
+  no such decimal.
+- The chosen floats are just those in any `-b` or `-v` list, and the digit counts just those in any
+  `-d` list. Reading the lists is only tested, and so are the defaults, such as the format's edges.
+- Once a value is read, it names the float that it correctly rounds to. That's only tested for an
+  exponent too large for 32 bits.
+- All of the cases are printed, in the order that's proved of `generate`, on the same supposition.
+
 **Proved of `check`** (src/exam.stet):
 - Once the files are read, a parser passes if every case has a correctly rounded answer, and never
   otherwise.
@@ -96,15 +147,17 @@ A cases file that ends after a whole line is a smaller suite, so `head` can pick
 - Reading, rounding and marking a case can't overflow or index out of range, except that this is
   only tested of src/scales.stet.
 
-The other proofs are about runs that finish. None shows that the search ends, or that either command
+The other proofs are about runs that finish. None shows that a search ends, or that any command
 never panics. They all take the claims of Stet's big integers and its sort as given.
 
 **Only tested:**
-- That the search leaves out no harder near miss and no smaller tie, and lists as many of each as
+- That `generate` leaves out no harder near miss and no smaller tie, and lists as many of each as
   were asked for. Also that it lists no decimal twice, and none that's exactly a float. Short
   decimals are compared with a model that tries every one. For longer ones, test/oracle.py searches
   by other methods, at samples of the exponents: for near misses at sampled lengths of up to 1,100
   digits, and for ties at every length that has any.
+- That `around` lists no decimal twice, and that `check` accepts its output. test/around.py compares
+  whole outputs with Python's fractions, for every half, the doubles' edges and samples of the rest.
 - The hardness, the report's middle columns, and its line about the easiest near miss.
 - The formats' widths and ranges, which the proofs share with the code. The bits are compared with
   Python's fractions and its parser.
