@@ -1,7 +1,13 @@
 # Notes
 
 ## Open questions about the spec
-There are none.
+1. What if a decimal's answers disagree? The ticket on joined suites doesn't say. By rules 6 and 8,
+   one wrong or unreadable answer fails the case, even beside a right one. The row shows wrong bits
+   rather than `unreadable`, and the highest if there are several, so that rule 12 holds wherever a
+   line is repeated. Would you rather see the first wrong answer?
+2. What if a decimal is listed in two formats, as when suites of doubles and singles are joined?
+   Those are two cases, and an answer doesn't say which it's for. So the file is still refused, with
+   exit code 2. Do you need to check several formats of one decimal in a run?
 
 ## Rules that must always hold
 Here and below, a rule about cases covers both `generate` and `around`, unless it names one.
@@ -24,6 +30,9 @@ Here and below, a rule about cases covers both `generate` and `around`, unless i
     decimal of that length in its gap is closer than the one listed on its side. A side or a tie is
     left out only if there's no such decimal.
 11. `check` accepts any output of `around` that has a case, and a correct parser passes it.
+12. Listing a case again, later in the file, never changes `check`'s report or exit code. Nor does
+    repeating a line of the answers.
+13. Files with no repeats get the same report and exit code as when `check` refused repeats.
 
 ## Other rules
 - The floats are IEEE 754 doubles by default, as a browser's numbers are. Singles and halves are
@@ -40,7 +49,7 @@ Here and below, a rule about cases covers both `generate` and `around`, unless i
   so does infinity, as the next power of two after the largest float. Nothing beyond that is a case.
 - A decimal is scored by the midpoint of its own gap, also just above a power of two, where the one
   below the power can be nearer. So the half `1.0001e0` scores 11.33 and not 11.50.
-- A decimal that's exactly a float is never listed, and no decimal is listed twice.
+- A decimal that's exactly a float is never listed, and no output lists a decimal twice.
 - Of cases at the same distance, the smaller decimal comes first.
 - `generate` alone: the ties that are listed are the smallest ones.
 - `generate` alone: an exponent and digit count may have fewer cases than were asked for, or none,
@@ -52,10 +61,12 @@ Here and below, a rule about cases covers both `generate` and `around`, unless i
 - `around` alone: every list is checked before any float is searched. A refusal exits with 2, prints
   nothing on standard output, and names the option on standard error.
 - `check` reads only the first two columns of the cases, and takes the format from the width of the
-  bits. It works each case out again, and refuses a file with wrong bits, a repeated decimal or no
+  bits. It works each line out again, even a repeated one, and refuses a file with wrong bits or no
   cases.
-- An answer has to spell its decimal as the case does. One for an unknown decimal, or a second one
-  for the same decimal, stops the check with exit code 2.
+- Lines with the same decimal and format are one case. It counts once, needs one answer, and has at
+  most one row in the report.
+- An answer has to spell its decimal as the case does. One for an unknown decimal stops the check
+  with exit code 2. A case may be answered any number of times, however often it was listed.
 - An answer with anything after its bits is unreadable, and so is `0x` with no digits.
 - Blank lines, and lines that begin with `#`, are ignored in both files.
-- Failures are listed in the order of the cases.
+- Failures are listed in the order of the cases, each at the place of its first line.
