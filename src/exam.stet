@@ -11,7 +11,7 @@ pub table Problem | message: Str {
   not_a_case      | "expected a decimal such as 1.25e3, and then its bits as 4, 8 or 16 hex digits"
   out_of_range    | "the decimal is outside the format's range"
   wrong_bits      | "the bits aren't the decimal's correct rounding"
-  repeated_case   | "the decimal is listed twice"
+  two_formats     | "the decimal is listed twice, in different formats"
   unknown_case    | "the decimal isn't one of the cases"
   repeated_answer | "the decimal is answered twice"
 }
@@ -21,7 +21,7 @@ type Answer = missing | unreadable | bits(u64)
 
 data Question { case: Case, answer: Answer }
 
-// The questions are found by their decimals' text, and stay in the order of the file.
+// The questions are found by their decimals' text, and stay in the order of their first lines.
 pub type Exam { questions: Map<Text, Question> = Map() }
 
 pub fn Exam.new() -> Exam { Exam {} }
@@ -29,10 +29,23 @@ pub fn Exam.new() -> Exam { Exam {} }
 // The case is worked out again from its decimal, so a damaged file can't blame a correct parser.
 pub fn Exam.read_case(edit self, line: Str) {
   // No case is skipped or replaced, and none starts out with an answer.
-  claim if succeeds and not is_ignored(line) { @questions.size == old @questions.size + 1 }
+  spec spelled = line.word_list()
+  claim if succeeds and not is_ignored(line) {
+    spelled is [text, hex, ..]
+      and @questions.get(text) is some(question)
+      and question.case.format.hex_digits() == hex.size
+      and question.case.bits == value_of_digits(hex, 16)
+      and @questions.size == old @questions.size + if (old @questions).has(text) { 0 } else { 1 }
+  }
+
   claim every text, question in old @questions { @questions.get(text) == question }
   claim every text, question in @questions {
     (old @questions).has(text) or question.answer == :missing
+  }
+
+  // A case that's listed again changes nothing, not even the order.
+  claim if spelled.first() is some(text) and (old @questions).has(text) {
+    identical(self, old self)
   }
 
   if is_ignored(line) { return }
@@ -44,8 +57,10 @@ pub fn Exam.read_case(edit self, line: Str) {
 
   case = Case.of(format, number) else fail Problem.out_of_range
   if listed != case.bits { fail Problem.wrong_bits }
-  if @questions.has(text) { fail Problem.repeated_case }
-  @questions[text] = Question { case, answer: :missing }
+  first = @questions.get_or_insert(text, Question { case, answer: :missing })
+
+  // In another format it's another case, and an answer doesn't say which of the two it's for.
+  if first.case.format != format { fail Problem.two_formats }
 }
 
 pub fn Exam.read_answer(edit self, line: Str) {

@@ -124,7 +124,21 @@ test "refuses damaged cases" {
   ) fails :not_a_case
   expect marked("1e400 7ff0000000000000", "") fails :out_of_range
   expect marked("1e23 44b52d02c7e14af7", "") fails :wrong_bits
-  expect marked("1e0 3c00\n1e0 3c00", "") fails :repeated_case
+}
+
+test "a case that's listed again is still worked out" {
+  expect marked("1e0 3c00\n1e0", "") fails :not_a_case
+  expect marked("1e0 3c00\n1e0 3c01", "") fails :wrong_bits
+  expect marked("1e5 47c35000\n1e5 7c00", "") fails :out_of_range
+}
+
+test "a case may be listed again with its bits in capitals" {
+  expect marked("1e0 3c00\n1e0 3C00", "1e0 3c00").report() == "# 0 of 1 case failed\n"
+}
+
+test "refuses a decimal in two formats" {
+  expect marked("1e0 3c00\n1e0 3f800000", "") fails :two_formats
+  expect marked("1e0 3ff0000000000000\n2e0 4000\n1e0 3c00", "") fails :two_formats
 }
 
 test "refuses answers that don't match the cases" {

@@ -247,6 +247,41 @@ test "check tells a wrong padded answer from one that's too large" with scenario
   })
 }
 
+test "check counts a repeated case once, at the place of its first line" with scenarios {
+  cases = """
+    4.09599646e3\t457ffff2\tnear-above\tfrom a bug report
+    2.04799823e3\t44fffff2
+    1e-1\t3dcccccd
+    2.04799823e3\t44fffff2
+    4.09599646e3\t457ffff2
+    4.09599646e3\t457ffff2
+    """
+  report = """
+    # decimal\texpected\tanswer\tkind\tprecision
+    4.09599646e3\t457ffff2\tmissing\tnear-above\t37
+    2.04799823e3\t44fffff2\t44fffff1\tnear-above\t37
+    # 2 of 3 cases failed
+    # the easiest near miss that was rounded wrongly demanded 37 bits
+    """
+  with_tool(() => {
+    write_file("cases", "{cases}\n")
+    expect run_command("check cases", input: "1e-1 3dcccccd\n2.04799823e3 44fffff1\n")
+      == CommandResult { exit_code: 1, stdout: "{report}\n" }
+  })
+}
+
+test "check refuses a repeated decimal with wrong bits, or in another format" with scenarios {
+  twice = "1e23\t44b52d02c7e14af6\n".repeat(2)
+  with_tool(() => {
+    write_file("cases", "{twice}1e23\t44b52d02c7e14af7\n")
+    expect run_command("check cases", input: "1e23 44b52d02c7e14af6\n")
+      == refusal("line 3 of the cases: the bits aren't the decimal's correct rounding")
+    write_file("cases", "{twice}1e23\t65a96816\n")
+    expect run_command("check cases", input: "1e23 44b52d02c7e14af6\n")
+      == refusal("line 3 of the cases: the decimal is listed twice, in different formats")
+  })
+}
+
 test "check refuses files that it can't use" with scenarios {
   with_tool(() => {
     expect run_command("check cases") == refusal("\"cases\": no such file or folder")
