@@ -13,12 +13,12 @@ pub table Problem | message: Str {
   wrong_bits      | "the bits aren't the decimal's correct rounding"
   two_formats     | "the decimal is listed twice, in different formats"
   unknown_case    | "the decimal isn't one of the cases"
-  repeated_answer | "the decimal is answered twice"
 }
 
 // An answer is unreadable if it isn't a bit pattern, as when the parser rejected the decimal.
 type Answer = missing | unreadable | bits(u64)
 
+// The answer is the worst that the case has been given.
 data Question { case: Case, answer: Answer }
 
 // The questions are found by their decimals' text, and stay in the order of their first lines.
@@ -64,42 +64,60 @@ pub fn Exam.read_case(edit self, line: Str) {
 }
 
 pub fn Exam.read_answer(edit self, line: Str) {
-  // A line can only fill in the missing answer of the decimal that it names.
+  // A line can only change the answer of the decimal that it names.
+  spec spelled = line.word_list()
   claim @questions.size == old @questions.size
   claim every text, earlier in old @questions {
     @questions.get(text) is some(now)
       and now.case == earlier.case
-      and (now.answer == earlier.answer
-        or (earlier.answer == :missing and line.word_list().first() is some(word) and word == text))
+      and (now.answer == earlier.answer or (spelled.first() is some(word) and word == text))
   }
 
-  // A case's first answer is always taken, and it's the value of the bits on the line.
-  spec spelled = line.word_list()
+  // An answer for a case is never refused. It's the value of the bits on the line, and the case
+  // keeps the worse of it and the one that it had.
   claim if not is_ignored(line)
       and spelled.first() is some(text)
-      and (old @questions).get(text) is some(earlier)
-      and earlier.answer == :missing {
-    succeeds and @questions.get(text) is some(now) and now.is_answered_by(spelled)
+      and (old @questions).get(text) is some(earlier) {
+    succeeds
+      and @questions.get(text) is some(now)
+      and now.answer
+        == earlier.answer.worse(spelled_answer(earlier.case.format, spelled), earlier.case)
   }
 
   if is_ignored(line) { return }
   words = line.words().list()
   edit question = @questions.get(words[0]) else fail Problem.unknown_case
-  if question.answer != :missing { fail Problem.repeated_answer }
-  question.answer = if words is [_, hex] and parse_bits(question.case.format, hex) is some(bits) {
+  answer: Answer = if words is [_, hex] and parse_bits(question.case.format, hex) is some(bits) {
     :bits(bits)
   } else {
     :unreadable
   }
+
+  question.answer = question.answer.worse(answer, question.case)
+}
+
+fn Answer.worse(self, other: Answer, case: Case) -> Answer {
+  if other.severity(case) > @severity(case) { other } else { self }
+}
+
+// A right answer can't hide one that fails, and wrong bits say more than `unreadable` does. No two
+// answers are level, so their order in the file doesn't matter.
+fn Answer.severity(self, case: Case) -> i128 {
+  match self {
+    :missing => 0
+    :bits(bits) if bits == case.bits => 1
+    :unreadable => 2
+    :bits(bits) => 3 + i128(bits)
+  }
 }
 
 // Only the value counts, and not how many digits it has.
-spec fn Question.is_answered_by(self, words: [List<u8>]) -> Bool {
-  width = 1 + @case.format.exponent_bits + @case.format.fraction_bits
-  if words is [_, hex] and hex_value(hex) is some(value) and value < 1 << width {
-    @answer is :bits(bits) and bits == value
+spec fn spelled_answer(format: Format, words: [List<u8>]) -> Answer {
+  width = 1 + format.exponent_bits + format.fraction_bits
+  if words is [_, hex] and hex_value(hex) is some(value) and 0 <= value < 1 << width {
+    :bits(u64(value))
   } else {
-    @answer == :unreadable
+    :unreadable
   }
 }
 

@@ -143,7 +143,24 @@ test "refuses a decimal in two formats" {
 
 test "refuses answers that don't match the cases" {
   expect marked(case_lines, "1e24 0") fails :unknown_case
-  expect marked(case_lines, "1e23 0\n1e23 44b52d02c7e14af6") fails :repeated_answer
+}
+
+test "a right answer doesn't make up for one that fails, before it or after" {
+  (answer, shown) = each(("3c01", "3c01"), ("0", "0000"), ("NaN", "unreadable"), ("", "unreadable"))
+  answers = each("1e0 {answer}\n1e0 3c00", "1e0 3c00\n1e0 {answer}")
+  exam = marked(each("1e0 3c00", "1e0 3c00\n1e0 3c00"), answers)
+  expect not exam.is_passed() and exam.report().contains("\n1e0\t3c00\t{shown}\t")
+  expect exam.report() == marked("1e0 3c00", "1e0 {answer}").report()
+}
+
+test "of several answers that fail, the highest wrong bits are shown" {
+  (other, shown) = each(("NaN", "0000"), ("10000", "0000"), ("3bff", "3bff"), ("ffff", "ffff"))
+  answers = each("1e0 0\n1e0 {other}", "1e0 {other}\n1e0 0")
+  expect marked("1e0 3c00", answers).report().lines()[1..] == [
+    "1e0\t3c00\t{shown}\tnear-below\t12",
+    "# 1 of 1 case failed",
+    "# the easiest near miss that was rounded wrongly demanded 12 bits",
+  ]
 }
 
 test "a line of one character is skipped or refused" {

@@ -282,6 +282,79 @@ test "check refuses a repeated decimal with wrong bits, or in another format" wi
   })
 }
 
+test "check takes joined suites, with an answer for every line" with scenarios {
+  cases = """
+    # decimal\tbits\tkind\thardness
+    1e23\t44b52d02c7e14af6\ttie\tinf
+    9e23\t44e7d2a320dd7455\tnear-below\t54.99
+    # decimal\tbits\tkind\thardness
+    1e23\t44b52d02c7e14af6\ttie\tinf
+    9.9999999999999983e22\t44b52d02c7e14af5\tnear-below\t58.64
+    9.9999999999999984e22\t44b52d02c7e14af6\tnear-above\t56.84
+    9.9999999999999999e22\t44b52d02c7e14af6\tnear-below\t56.47
+    """
+  right = """
+    1e23 44b52d02c7e14af6
+    9e23 44e7d2a320dd7455
+    1e23 44b52d02c7e14af6
+    9.9999999999999983e22 44b52d02c7e14af5
+    9.9999999999999984e22 44b52d02c7e14af6
+    9.9999999999999999e22 44b52d02c7e14af6
+    """
+  faulty = """
+    1e23 44b52d02c7e14af7
+    9e23 44e7d2a320dd7455
+    1e23 44b52d02c7e14af7
+    9.9999999999999983e22 44b52d02c7e14af5
+    9.9999999999999984e22 44b52d02c7e14af5
+    9.9999999999999999e22 44b52d02c7e14af6
+    """
+  report = """
+    # decimal\texpected\tanswer\tkind\tprecision
+    1e23\t44b52d02c7e14af6\t44b52d02c7e14af7\ttie\texact
+    9.9999999999999984e22\t44b52d02c7e14af6\t44b52d02c7e14af5\tnear-above\t57
+    # 2 of 5 cases failed
+    # the easiest near miss that was rounded wrongly demanded 57 bits
+    """
+  with_tool(() => {
+    write_file("cases", "{cases}\n")
+    expect run_command("check cases", input: "{right}\n")
+      == CommandResult { stdout: "# 0 of 5 cases failed\n" }
+    expect run_command("check cases", input: "{faulty}\n")
+      == CommandResult { exit_code: 1, stdout: "{report}\n" }
+  })
+}
+
+test "check takes more answers than a case has lines, however they're spelled" with scenarios {
+  answers = "1.0001e0 3c00\n1e-8 0\n1.0001e0 0X00003C00\n1e-8 0000\n1.0001e0 3c00\n"
+  with_tool(() => {
+    write_file("cases", "1.0001e0\t3c00\n1e-8\t0000\n")
+    expect run_command("check cases", input: answers)
+      == CommandResult { stdout: "# 0 of 2 cases failed\n" }
+  })
+}
+
+test "check reports a repeated unreadable answer once" with scenarios {
+  with_tool(() => {
+    write_file("cases", "6.552e4\t7c00\n6.5519e4\t7bff\n".repeat(2))
+    expect run_command("check cases", input: "6.552e4 error\n6.5519e4 7bff\n".repeat(2))
+      == CommandResult {
+        exit_code: 1,
+        stdout: "# decimal\texpected\tanswer\tkind\tprecision\n"
+          + "6.552e4\t7c00\tunreadable\ttie\texact\n# 1 of 2 cases failed\n",
+      }
+  })
+}
+
+test "check refuses an unknown decimal that follows repeated answers" with scenarios {
+  answers = "1e23 44b52d02c7e14af6\n".repeat(2) + "2e23 44c52d02c7e14af6\n"
+  with_tool(() => {
+    write_file("cases", "1e23\t44b52d02c7e14af6\n".repeat(2))
+    expect run_command("check cases", input: answers)
+      == refusal("line 3 of the answers: the decimal isn't one of the cases")
+  })
+}
+
 test "check refuses files that it can't use" with scenarios {
   with_tool(() => {
     expect run_command("check cases") == refusal("\"cases\": no such file or folder")
