@@ -23,6 +23,7 @@ data Question { case: Case, answer: Answer }
 
 // The questions are found by their decimals' text, and stay in the order of their first lines.
 pub type Exam { questions: Map<Text, Question> = Map() }
+  claim every text, question in @questions { decimals.parse(text) == question.case.number }
 
 pub fn Exam.new() -> Exam { Exam {} }
 
@@ -34,7 +35,7 @@ pub fn Exam.read_case(edit self, line: Str) {
     spelled is [text, hex, ..]
       and @questions.get(text) is some(question)
       and question.case.format.hex_digits() == hex.size
-      and question.case.bits == value_of_digits(hex, 16)
+      and hex.parse_digits(16) == question.case.bits
       and @questions.size == old @questions.size + if (old @questions).has(text) { 0 } else { 1 }
   }
 
@@ -61,6 +62,7 @@ pub fn Exam.read_case(edit self, line: Str) {
 
   // In another format it's another case, and an answer doesn't say which of the two it's for.
   if first.case.format != format { fail Problem.two_formats }
+  proof confirm.rounding_is_unique(format, first.case.number, listed, first.case.bits)
 }
 
 pub fn Exam.read_answer(edit self, line: Str) {
@@ -97,6 +99,16 @@ pub fn Exam.read_answer(edit self, line: Str) {
 }
 
 fn Answer.worse(self, other: Answer, case: Case) -> Answer {
+  claim result == self or result == other
+  claim (result == :missing) == (self == :missing and other == :missing)
+
+  // An answer that's wrong or unreadable is never made up for, by an earlier one or a later one.
+  claim if result.is_right(case) {
+    (self == :missing or @is_right(case)) and (other == :missing or other.is_right(case))
+  }
+
+  proof only_its_bits_are_right(case, self)
+  proof only_its_bits_are_right(case, other)
   if other.severity(case) > @severity(case) { other } else { self }
 }
 
@@ -109,6 +121,12 @@ fn Answer.severity(self, case: Case) -> i128 {
     :unreadable => 2
     :bits(bits) => 3 + i128(bits)
   }
+}
+
+// So a case's answers may come in any order, and any number of times each.
+pub proof fn repeats_and_order_change_nothing(case: Case, held: Answer, a: Answer, b: Answer) {
+  claim held.worse(a, case).worse(a, case) == held.worse(a, case)
+  claim held.worse(a, case).worse(b, case) == held.worse(b, case).worse(a, case)
 }
 
 // Only the value counts, and not how many digits it has.
@@ -139,8 +157,18 @@ fn parse_bits(format: Format, text: Str) -> u64? {
 }
 
 // This goes by the decimal alone, and not by the bits that the case expects.
-spec fn Question.is_right(self) -> Bool {
-  @answer is :bits(bits) and confirm.is_rounding(@case.format, @case.number, bits)
+spec fn Answer.is_right(self, case: Case) -> Bool {
+  self is :bits(bits) and confirm.is_rounding(case.format, case.number, bits)
+}
+
+spec fn Question.is_right(self) -> Bool { @answer.is_right(@case) }
+
+proof fn only_its_bits_are_right(case: Case, answer: Answer) {
+  claim answer.is_right(case) == (answer is :bits(bits) and bits == case.bits)
+
+  if answer is :bits(bits) {
+    confirm.rounding_is_unique(case.format, case.number, bits, case.bits)
+  }
 }
 
 fn Question.is_passed(self) -> Bool {
