@@ -163,6 +163,74 @@ test "of several answers that fail, the highest wrong bits are shown" {
   ]
 }
 
+// There are few cases and few answers, so that drawn lines often repeat and disagree.
+table Sample | decimal: Str   | bits: Str {
+  half       | "6.5519e4"     | "7bff"
+  single     | "2.04799823e3" | "44fffff2"
+  double     | "1e23"         | "44b52d02c7e14af6"
+}
+
+type Reply = right | padded | zero | one | garbled
+
+data Answered { sample: Sample, reply: Reply }
+
+fn Answered.line(self) -> Text {
+  bits: Text = match @reply {
+    :right => @sample.bits
+    :padded => "0x00{@sample.bits}"
+    :zero => "0"
+    :one => "1"
+    :garbled => "NaN"
+  }
+
+  "{@sample.decimal} {bits}"
+}
+
+fn marked_samples(listed: [Sample], answers: [Answered]) -> Exam {
+  marked(
+    listed.map(sample => "{sample.decimal} {sample.bits}").join("\n"),
+    answers.map(answer => answer.line()).join("\n"),
+  )
+}
+
+test "a case fails once if it has no answer, or any that isn't right" (
+  more: List<Sample>,
+  answers: List<Answered>,
+) {
+  listed = more + Sample.all
+  failed = Set.of(listed).keys().filter(sample => {
+    own = answers.filter(answer => answer.sample == sample)
+    own.is_empty() or own.any(answer => answer.reply is :zero | :one | :garbled)
+  })
+
+  exam = marked_samples(listed, answers)
+  rows = exam.report().lines().filter(line => not line.starts_with("#"))
+  expect rows.map(row => row.cut('\t').0) == failed.map(sample => sample.decimal)
+  expect exam.report().contains("# {failed.size} of 3 cases failed\n")
+  expect exam.is_passed() == failed.is_empty()
+}
+
+test "a later listing, or an answer that's repeated anywhere, leaves the report alone" (
+  more: List<Sample>,
+  answers: List<Answered>,
+  from: Size,
+  to: Size,
+) {
+  listed = more + Sample.all
+  report = marked_samples(listed, answers).report()
+
+  var relisted = copy listed
+  first = from % listed.size
+  relisted.insert(first + 1 + to % (listed.size - first), listed[first])
+  expect marked_samples(relisted, answers).report() == report
+
+  if not answers.is_empty() {
+    var repeated = copy answers
+    repeated.insert(to % (answers.size + 1), answers[from % answers.size])
+    expect marked_samples(listed, repeated).report() == report
+  }
+}
+
 test "a line of one character is skipped or refused" {
   character = Char(u8(each(0..128)))
   var exam = marked(case_lines, "")

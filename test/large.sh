@@ -36,3 +36,18 @@ round_trip around --bits 0,7ff0000000000000 --digits 100000
 # Only the last of its 120,000 digits lifts this value over the midpoint.
 round_trip around --values "1.$(printf %0120000d 1)e23"
 "$PROGRAM" around --bits 44b52d02c7e14af7 | cmp - cases
+
+# The default suites share some decimals. Joined, they get the report that they'd get without the
+# repeats, here for a parser whose bits never end in 0.
+{ "$PROGRAM" generate; "$PROGRAM" around; } > joined
+awk '!seen[$1]++' joined > distinct
+total=$(grep -vc '^#' distinct)
+[ "$(grep -vc '^#' joined)" = $((total + 59)) ]
+[ "$(cut -f 1,2 joined | "$PROGRAM" check joined)" = "# 0 of $total cases failed" ]
+
+for suite in joined distinct; do
+  code=0
+  cut -f 1,2 $suite | sed 's/0$/1/' | "$PROGRAM" check $suite > $suite.report || code=$?
+  [ "$code" = 1 ]
+done
+cmp joined.report distinct.report
