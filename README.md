@@ -5,7 +5,8 @@ that a faulty parser rounds the wrong way, and marks a parser's answers to them.
 
 Build it with `stet build -o tmp/halfway`, and put that file on your PATH.
 
-Two commands make cases. They catch different faults, so a nightly job should run both.
+Two commands make cases. They catch different faults, so a nightly job should run both, and can
+[check them in one run](#checking-both-suites-in-one-run).
 - Use `generate` to see whether a parser computes precisely enough. It searches whole exponents for
   the short decimals that come closest to any midpoint.
 - Use `around` to aim at particular floats, such as one from a bug report, or the format's edges,
@@ -107,6 +108,24 @@ failed, and 2 for a bad option or file.
 A cases file that ends after a whole line is a smaller suite, so `head` can pick the hardest cases.
 `check` can't tell such a file from one whose writing failed there.
 
+## Checking both suites in one run
+
+Join the outputs as they are, with their headers. Here `harness` is your own program, which prints
+each decimal that it reads and the parser's bits.
+
+    $ halfway generate > cases.tsv
+    $ halfway around >> cases.tsv
+    $ harness < cases.tsv | halfway check cases.tsv
+    # 0 of 86748 cases failed
+
+The two suites share 59 decimals. A case that's listed more than once counts once, and keeps the
+place of its first line. The columns after the bits needn't match, but wrong bits are refused on any
+line. So is a decimal that's listed in two formats, since an answer doesn't say which it's for.
+
+A case needs one answer, and may have any number. It passes only if all of them are right, and
+otherwise has one row and counts as one failure. If they disagree, the row shows the highest wrong
+bits, or `unreadable` if there are none, so the order of the answers never matters.
+
 ## How sure it is
 
 **Proved of every case** (src/cases.stet, with the midpoint defined in src/midpoints.stet):
@@ -135,15 +154,19 @@ A cases file that ends after a whole line is a smaller suite, so `head` can pick
 - All of the cases are printed, in the order that's proved of `generate`, on the same supposition.
 
 **Proved of `check`** (src/exam.stet):
-- Once the files are read, a parser passes if every case has a correctly rounded answer, and never
-  otherwise.
+- Once the files are read, a parser passes if the answer that's kept for every case is correctly
+  rounded, and never otherwise.
 - The report has a row for each case that failed and for no other, in the order of the cases. A row
   begins with its decimal and ends with its precision, and the count of failures is right.
-- A case starts with no answer, and no later line removes or replaces the case. A line of the
-  answers can only fill in the missing answer of the decimal that it names.
-- A case's first answer is recorded as the value of the hex on its line, however many zeros that
+- A case starts with no answer, and no later line removes or replaces the case. A line that lists
+  its decimal again changes nothing, and is refused unless it has the same format and bits. That
+  it's accepted if it has them is only tested.
+- A line of the answers can only change the answer of the decimal that it names, and an answer for a
+  case is never refused. It's read as the value of the hex on its line, however many zeros that
   starts with. It's unreadable just if the rest of the line isn't one hex number that fits the
   format. Skipping blank lines and comments is only tested.
+- A case keeps one of its answers, which is right only if all of them are. Their order, and repeats
+  of them, don't change which it keeps. That it keeps the highest wrong bits is only tested.
 - Reading, rounding and marking a case can't overflow or index out of range, except that this is
   only tested of src/scales.stet.
 
