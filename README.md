@@ -128,50 +128,49 @@ bits, or `unreadable` if there are none, so the order of the answers never matte
 
 ## How sure it is
 
+The proofs are about runs that finish and aren't refused. That a command accepts good options and
+files, finishes and doesn't crash is only tested. The proofs also trust Stet's big integers and its
+sort.
+
 **Proved of every case** (src/cases.stet, with the midpoint defined in src/midpoints.stet):
-- Its bits are nearest to its decimal among all the floats, and even on a tie. They're also compared
-  with both neighboring floats at run time, in exact integers.
-- It's a tie exactly when it's on its midpoint. Otherwise its kind is the side that it's on.
-- Its distance and its precision are the true ones, as they're defined above.
+- Its bits are those of the float nearest to its decimal, and on a tie, the even one. They're also
+  compared with both neighboring floats at run time, in exact integers.
+- It's a tie exactly when it's on its midpoint, which is that of the floats on either side of it.
+  Otherwise its kind is the side that it's on.
+- Its relative distance from that midpoint, and the precision that it demands, are exact.
+
+**Proved of the ranking**, in both `generate` and `around` (src/generate.stet and src/main.stet):
+- Every case that's found is printed, with the closest to its midpoint first. At equal relative
+  distances, the smaller decimal is first. This supposes that comparing two cases never crashes, as
+  it would if memory ran out.
 
 **Proved of `generate`** (src/generate.stet, src/search.stet and src/main.stet):
-- Each case has the format, one of the exponents and one of the digit counts that the options name.
-- Every exponent in any `-e` list is searched at every digit count in any `-d` list. Collecting
-  those lists from the command line is only tested.
-- All that the search finds is printed, in order of true relative distance, with the smaller decimal
-  first at equal distances. This supposes that any two cases can be compared without a panic, such
-  as running out of memory.
+- Each case has the format, one of the exponents and one of the digit counts that you named.
+- Every exponent that you name is searched at every digit count that you name. That the search finds
+  the hardest decimals there, or any at all, is only tested.
 
 **Proved of `around`** (src/around.stet, src/gaps.stet, src/values.stet and src/main.stet):
-- Each case has the chosen format and a chosen digit count, and lies strictly inside a gap beside a
-  chosen float. No decimal of its length in that gap is closer to the midpoint on its side.
-- For each such gap and digit count, `full` included, a side or the tie is left out only if there's
-  no such decimal.
-- The chosen floats are just those in any `-b` or `-v` list, and the digit counts just those in any
-  `-d` list. Reading the lists is only tested, and so are the defaults, such as the format's edges.
-- Once a value is read, it names the float that it correctly rounds to. That's only tested for an
-  exponent too large for 32 bits.
-- All of the cases are printed, in the order that's proved of `generate`, on the same supposition.
+- It uses all of the floats and digit counts that you name, `full` included, and no others.
+- A `-v` value names the float that it correctly rounds to. For a value whose exponent doesn't fit in
+  32 bits, that's only tested.
+- Each case has the format and a digit count that you named, and lies strictly between one of your
+  floats and its neighbor. No decimal of that length between those two is closer to their midpoint
+  on the same side.
+- The case below, on or above a midpoint is left out only if there's no such decimal.
 
 **Proved of `check`** (src/exam.stet):
-- Once the files are read, a parser passes if the answer that's kept for every case is correctly
-  rounded, and never otherwise.
-- The report has a row for each case that failed and for no other, in the order of the cases. A row
-  begins with its decimal and ends with its precision, and the count of failures is right.
-- A case starts with no answer, and no later line removes or replaces the case. A line that lists
-  its decimal again changes nothing, and is refused unless it has the same format and bits. That
-  it's accepted if it has them is only tested.
-- A line of the answers can only change the answer of the decimal that it names, and an answer for a
-  case is never refused. It's read as the value of the hex on its line, however many zeros that
-  starts with. It's unreadable just if the rest of the line isn't one hex number that fits the
-  format. Skipping blank lines and comments is only tested.
-- A case keeps one of its answers, which is right only if all of them are. Their order, and repeats
-  of them, don't change which it keeps. That it keeps the highest wrong bits is only tested.
-- Reading, rounding and marking a case can't overflow or index out of range, except that this is
-  only tested of src/scales.stet.
-
-The other proofs are about runs that finish. None shows that a search ends, or that any command
-never panics. They all take the claims of Stet's big integers and its sort as given.
+- A line of the cases is refused if its bits are wrong. A new case starts with no answer, and no
+  later line removes or replaces a case.
+- Listing a decimal again changes nothing, and is refused if the format or the bits differ.
+- An answer for a case is never refused, and counts for that case alone.
+- An answer is the value of its hex, however many zeros that starts with. It's `unreadable` exactly
+  when the rest of its line isn't one hex number that fits the format.
+- A parser passes exactly when every case has an answer, and all of its answers are correctly
+  rounded. Reordering or repeating a case's answers doesn't change how it's marked.
+- The report has one row for each case that failed, and for no other. A row begins with its decimal
+  and ends with its precision, and the counts of cases and failures are right.
+- Reading, rounding and marking a case can't overflow or index out of range. One step is left out,
+  and is only tested: scaling by powers of ten (src/scales.stet).
 
 **Only tested:**
 - That `generate` leaves out no harder near miss and no smaller tie, and lists as many of each as
@@ -181,8 +180,12 @@ never panics. They all take the claims of Stet's big integers and its sort as gi
   digits, and for ties at every length that has any.
 - That `around` lists no decimal twice, and that `check` accepts its output. test/around.py compares
   whole outputs with Python's fractions, for every half, the doubles' edges and samples of the rest.
-- The hardness, the report's middle columns, and its line about the easiest near miss.
+- That `check` reads every line of both files, skips just the blank ones and the comments, reads each
+  case's decimal correctly, and refuses an answer for an unknown decimal.
+- The rest of the report: that its rows are in the order of the cases file, their middle columns,
+  which of several failing answers is shown, and the line about the easiest near miss.
+- Reading the options and their lists, and the defaults, such as the format's edges.
+- The hardness, and the way that a case is spelled on its line.
 - The formats' widths and ranges, which the proofs share with the code. The bits are compared with
   Python's fractions and its parser.
-- Reading the options and their defaults, reading a line of the cases, spelling a case's line, and
-  the way that each command joins these steps and chooses its exit code.
+- The way that each command joins these steps and chooses its exit code.
