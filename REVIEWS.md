@@ -34,3 +34,42 @@ bug, but each could mislead a user.
 4. The default `around` suites for doubles and singles can't be checked in one run. Joined, they're
    refused at line 54443 as "listed twice, in different formats" (NOTES.md, question 2). The two
    default `generate` suites share no decimal, so the same steps work for those.
+
+## 2027-01-08, second review, at e656df5: no bug found
+
+**What I tried,** on the built program, where the first review didn't look.
+- `generate` at 6 to 800 digits: 6,133 runs with 827,000 cases, in all three formats, among them
+  every exponent and digit count of the default suite. A new model counts by floor sums how many
+  decimals lie within a distance of their midpoints. No harder near miss was left out, no list was
+  short, and every column was right, to the hardness's last digit.
+- Whether the joined default suites catch faulty parsers. They catch ties rounded away from zero,
+  flushed subnormals, rounding first to 53, 64, 113 or 128 bits, and keeping only 17, 19, 40 or 767
+  digits. Points 1 and 2 are what they miss. Rust's and JavaScript's parsers pass.
+- The process: pipes and sockets that don't block, closed standard streams, a stop and a resume
+  during output, signals that end it, and one to four cores. No output changed, and no broken run
+  exited with 0.
+- Input: folders and odd file names, UTF-16, odd white space, signed or doubly prefixed hex, and
+  exponents at the ends of 32 and 64 bits.
+- Size: a line of 100 MB, three million repeats of a case, and a million cases from the narrowest
+  range between powers of two and ten, or from the subnormals. Each run took 2 s or less.
+
+**For the owner to decide.** Each follows from a stated rule, or needs an unusual file, so I don't
+call it a bug. But in each, a faulty parser can pass with exit code 0.
+1. The default suites pass a parser that ignores every digit after the 768th, or the 800th, with
+   `# 0 of 86748 cases failed`. README.md says that `around` "catches a parser that ignores late
+   digits", but by default no case has more than 768. For `1.`, 799 zeros and `1e23`, such a parser
+   gives `44b52d02c7e14af6`, and `44b52d02c7e14af7` is right. `around -d 2000` catches it, on 2,098
+   cases. Should the defaults have such a length, or README.md suggest one?
+2. No suite catches a parser that lets its exponent run past infinity's, since nothing from 2^1024
+   up is a case (NOTES.md). One that gives the NaN `7ff1ccf385ebc8a0` for `2e308` passes all 86,748,
+   though README.md offers `around` for "where parsers overflow". Nor can the case be added by hand:
+   `check` refuses `1.8e308 7ff0000000000000` as outside the format's range, and also
+   `1e-325 0000000000000000`. Should those be cases?
+3. README.md says that `head` can pick the hardest cases, but ties come first, so a short head has
+   no near miss. A parser that rounds to 64 bits and then to a double passes `generate | head -297`
+   and `around | head -4197`, yet fails 18,103 of `generate`'s 38,246 cases. Should README.md
+   suggest `-t 0` there?
+4. If a cases file has no header and ends its lines with CR alone, only its first case is checked,
+   as the rest count as extra columns. `around -v 1e23 -d 17 | tail -n +2 | tr '\n' '\r'` has three
+   cases, but the one answer `9.9999999999999983e22 44b52d02c7e14af5` gets `# 0 of 1 case failed`.
+   The program never writes such a file. Should `check` refuse it?
