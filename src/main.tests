@@ -583,6 +583,26 @@ test "around refuses a bad value that a good one follows" with scenarios {
   })
 }
 
+// The answers of std's parser for doubles or singles, if it's given only so many digits of each
+// case.
+fn answers_to(cases: Str, format: Format, kept_digits: Size = Size.largest()) -> Text {
+  var answers = ""
+  for line in cases.lines().filter(line => not line.starts_with("#")) {
+    text = line.cut('\t').0
+    end = text.find_or_end('e')
+    kept = text[..end].first_bytes(kept_digits + ".".size) + text[end..]
+    answer: u64 = if format == :f64 {
+      (kept.to_float() else F64.infinity()).bits()
+    } else {
+      (kept.to_f32() else F32.infinity()).bits()
+    }
+
+    answers.add("{text} {answer.hex(16)}\n")
+  }
+
+  answers
+}
+
 type Length = Int where 1 <= it <= 40
 
 test "check passes a correct parser on what around wrote" (drawn: u64, length: Length)
@@ -592,20 +612,18 @@ test "check passes a correct parser on what around wrote" (drawn: u64, length: L
   bits = "0,{format.hex(drawn % infinity)},{format.hex(infinity)}"
   with_tool(() => {
     cases = run_command("around -f {format.name} -b {bits} -d {length}").stdout
-    var answers = ""
-    for line in cases.lines()[1..] {
-      text = line.cut('\t').0
-      answer: u64 = if format == :f64 {
-        (text.to_float() else F64.infinity()).bits()
-      } else {
-        (text.to_f32() else F32.infinity()).bits()
-      }
-
-      answers.add("{text} {answer.hex(16)}\n")
-    }
-
     write_file("cases", cases)
-    expect run_command("check cases", input: answers)
+    expect run_command("check cases", input: answers_to(cases, format))
       == CommandResult { stdout: "# 0 of {cases.lines().size - 1} cases failed\n" }
+  })
+}
+
+test "by default, around fails a parser that keeps only 800 digits" with scenarios {
+  with_tool(() => {
+    cases = run_command("around -v 1e23").stdout
+    careless = answers_to(cases, :f64, kept_digits: 800)
+    write_file("cases", cases)
+    expect run_command("check cases", input: answers_to(cases, :f64)).exit_code == 0
+    expect run_command("check cases", input: careless).exit_code == 1
   })
 }
