@@ -627,3 +627,20 @@ test "by default, around fails a parser that keeps only 800 digits" with scenari
     expect run_command("check cases", input: careless).exit_code == 1
   })
 }
+
+type KeptDigits = Int where 1 <= it < 2000
+
+// Infinity is left out, since a tie beside it rounds up, as anything above that tie does.
+test "by default, around fails a parser that drops late digits, at any finite float" (
+  drawn: u64,
+  kept_digits: KeptDigits,
+) with scenarios {
+  format: Format = each(:f64, :f32)
+  bits = format.hex(drawn % u64(format.infinity()))
+  with_tool(() => {
+    cases = run_command("around -f {format.name} -b {bits}").stdout
+    write_file("cases", cases)
+    expect run_command("check cases", input: answers_to(cases, format)).exit_code == 0
+    expect run_command("check cases", input: answers_to(cases, format, kept_digits)).exit_code == 1
+  })
+}

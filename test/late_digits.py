@@ -1,0 +1,26 @@
+#!/usr/bin/env python3
+"""Checks that around's default suites fail a parser that keeps any number of digits below 2,000."""
+from fractions import Fraction
+
+from exact import F16, F32, F64, bits_of, rows, run
+
+
+def careless_bits(format, text, kept_digits):
+    mantissa, exponent = text.split("e")
+    return bits_of(format, Fraction(f"{mantissa[:kept_digits + len('.')]}e{exponent}"))
+
+
+for format in (F64, F32, F16):
+    suite = run("around", "-f", format.name).stdout
+
+    # With the longest first, each search ends early.
+    cases = sorted(rows(suite), key=lambda row: -len(row[0]))
+    for kept_digits in range(1, 2000):
+        misses = (careless_bits(format, text, kept_digits) != bits for text, bits, *_ in cases)
+        assert any(misses), f"{format.name}'s suite passes a parser that keeps {kept_digits} digits"
+
+    with open("cases", "w") as file:
+        file.write(suite)
+    for kept_digits, exit_code in ((1999, 1), (2000, 0)):
+        answers = (f"{text} {careless_bits(format, text, kept_digits)}\n" for text, *_ in cases)
+        assert run("check", "cases", text="".join(answers)).returncode == exit_code, format.name
