@@ -33,6 +33,8 @@ Here and below, a rule about cases covers both `generate` and `around`, unless i
 12. Listing a case again, later in the file, never changes `check`'s report or exit code. Nor does
     repeating a line of the answers.
 13. Files with no repeats get the same report and exit code as when `check` refused repeats.
+14. The default `around` suite fails a parser that drops every digit after the Nth, for any N below
+    2,000, in every format.
 
 ## Other rules
 - The floats are IEEE 754 doubles by default, as a browser's numbers are. Singles and halves are

@@ -10,8 +10,9 @@ Two commands make cases. They catch different faults, so a nightly job should ru
 - Use `generate` to see whether a parser computes precisely enough. It searches whole exponents for
   the short decimals that come closest to any midpoint.
 - Use `around` to aim at particular floats, such as one from a bug report, or the format's edges,
-  where parsers overflow and underflow. It also writes midpoints in full, which catches a parser
-  that ignores late digits.
+  where parsers overflow and underflow. It also writes midpoints in full, and decimals of 2,000
+  digits beside them. So its default suite catches a parser that drops every digit after the Nth,
+  for any N below 2,000.
 
 ## Searching exponents: `generate`
 
@@ -59,13 +60,17 @@ isn't refused. Only time and memory limit it, so `-d 1..2000000000` runs until m
 |-|-|-|
 | `-b`, `--bits` | Floats by their bits, up to infinity's, as in `0,3c00..0x3C03` | see below |
 | `-v`, `--values` | The floats that these decimals round to, as in `0,.5,01.50E+23` | see below |
-| `-d`, `--digits` | Significant digits, where `full` is as many as the midpoint has | `15..20,full` |
+| `-d`, `--digits` | Significant digits, where `full` is as many as the midpoint has | `15..20,full,2000` |
 | `-f`, `--format` | `f64`, `f32` or `f16` | `f64` |
 
 With neither `-b` nor `-v`, the floats are the format's edges: zero, infinity and every power of
 two, subnormal ones too. The lists can be repeated and mixed, they add up, and each is checked. Bits
 are spelled as an answer's may be (see below). A value may have any length and any exponent, and may
 round to zero or infinity. It can't have a sign in front, or be `inf` or a range.
+
+**Your harness has to read long lines.** By default some have over 2,000 characters, in every format,
+whether or not you name floats. It has to pass each decimal to the parser whole, and print it whole
+in its answer. Any `-d` replaces the whole default, so `-d 15..20` gives only short lines.
 
 A float has a midpoint with each neighbor, so zero and infinity have one each. For each midpoint and
 digit count, `around` lists the largest decimal below the midpoint, the smallest above it, and the
@@ -74,8 +79,9 @@ and doesn't end in 0, so any of the three may not exist. If none does, only the 
 and `check` refuses such a file.
 
 The columns and the ranking are those of `generate`, and no decimal is listed twice. The default
-48,561 cases take 0.1 s, and a million short ones about 2 s and 250 MB. Here too a huge request
-isn't refused, so `-b 0..7ff0000000000000` runs until memory is used up.
+56,953 cases take 0.2 s and fill a file of 23 MB. A million short ones take about 2 s and 250 MB of
+memory. Here too a huge request isn't refused, so `-b 0..7ff0000000000000` runs until memory is used
+up.
 
 ## Checking a parser
 
@@ -116,7 +122,7 @@ each decimal that it reads and the parser's bits.
     $ halfway generate > cases.tsv
     $ halfway around >> cases.tsv
     $ harness < cases.tsv | halfway check cases.tsv
-    # 0 of 86748 cases failed
+    # 0 of 95140 cases failed
 
 The two suites share 59 decimals. A case that's listed more than once counts once, and keeps the
 place of its first line. The columns after the bits needn't match, but wrong bits are refused on any
@@ -180,6 +186,8 @@ sort.
   digits, and for ties at every length that has any.
 - That `around` lists no decimal twice, and that `check` accepts its output. test/around.py compares
   whole outputs with Python's fractions, for every half, the doubles' edges and samples of the rest.
+- That the default `around` suite catches a parser that drops late digits. test/late_digits.py tries
+  every cutoff below 2,000, in each format.
 - That `check` reads every line of both files, skips just the blank ones and the comments, reads each
   case's decimal correctly, and refuses an answer for an unknown decimal.
 - The rest of the report: that its rows are in the order of the cases file, their middle columns,

@@ -3,7 +3,7 @@ import cli
 import io
 import system
 import ./around { Request }
-import ./choices { Choice, DigitChoice }
+import ./choices { Choice, DigitChoice, Span }
 import ./decimals { DigitCount }
 import ./exam { Exam, Problem }
 import ./floats { Format }
@@ -31,7 +31,7 @@ data Around {
   bits: List<BitList>,
   // the floats that these decimals round to, as in .1,65504,1e-23
   values: List<ValueList>,
-  // significant digits, where full is as many as the midpoint has (default: 15..20,full)
+  // significant digits, where full is as many as the midpoint has (default: 15..20,full,2000)
   digits: List<DigitChoice>,
   format: Format = :f64,
 }
@@ -103,6 +103,13 @@ fn run_generate(options: Generate) -> u8 {
   0
 }
 
+// No midpoint has more than 768 digits. It takes longer cases to catch a parser that reads that
+// many, and ignores the rest.
+const default_around_digits = DigitChoice {
+  counts: Choice { spans: [Span { low: 15, high: 20 }, Span { low: 2000, high: 2000 }] },
+  has_full: true,
+}
+
 // Every list is checked before any is expanded, so a huge range can't hold up a refusal.
 fn Around.request(self) -> Request {
   // The request has just the floats and the digit counts that are in any of the lists.
@@ -124,8 +131,9 @@ fn Around.request(self) -> Request {
     fail Refusal { message: "--bits can't be above {infinity}, which is {@format.name}'s infinity" }
   }
 
-  digit_counts = chosen_digit_counts(@digits.map(list => list.counts))
-  has_full = @digits.is_empty() or @digits.any(list => list.has_full)
+  lists: List<DigitChoice> = if @digits.is_empty() { [default_around_digits] } else { @digits }
+  digit_counts = chosen_digit_counts(lists.map(list => list.counts))
+  has_full = lists.any(list => list.has_full)
   named = if @bits.is_empty() and @values.is_empty() {
     @format.edges()
   } else {

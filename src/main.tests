@@ -396,7 +396,7 @@ test "around takes the format's edges if no float is named" with scenarios {
 
 test "around has the defaults that its help gives" with scenarios {
   with_tool(() => {
-    expect run_command("around -f f16") == run_command("around -f f16 -d 15..20,full")
+    expect run_command("around -f f16") == run_command("around -f f16 -d 15..20,full,2000")
   })
 }
 
@@ -545,11 +545,15 @@ test "around takes a range of bits, in a format that's named last" with scenario
   })
 }
 
-test "around tries 15 to 20 digits and the full midpoint by default" with scenarios {
+test "around tries 15 to 20 digits, the full midpoint and 2,000 digits by default" with scenarios {
   suite = """
     # decimal\tbits\tkind\thardness
     9.9999999999999998612221219218554324470460414886474609375e-2\t3fb999999999999a\ttie\tinf
     1.00000000000000012490009027033011079765856266021728515625e-1\t3fb999999999999a\ttie\tinf
+    9.9999999999999998612221219218554324470460414886474609374{"9".repeat(1944)}e-2\t3fb9999999999999\tnear-below\t6643.86
+    9.9999999999999998612221219218554324470460414886474609375{"0".repeat(1943)}1e-2\t3fb999999999999a\tnear-above\t6643.86
+    1.00000000000000012490009027033011079765856266021728515624{"9".repeat(1943)}e-1\t3fb999999999999a\tnear-below\t6640.53
+    1.00000000000000012490009027033011079765856266021728515625{"0".repeat(1942)}1e-1\t3fb999999999999b\tnear-above\t6640.53
     1.00000000000000012490009027033011079765856266021728515624e-1\t3fb999999999999a\tnear-below\t186.03
     1.00000000000000012490009027033011079765856266021728515626e-1\t3fb999999999999b\tnear-above\t186.03
     9.9999999999999998612221219218554324470460414886474609374e-2\t3fb9999999999999\tnear-below\t186.03
@@ -572,6 +576,64 @@ test "around tries 15 to 20 digits and the full midpoint by default" with scenar
     """
   with_tool(() => {
     expect run_command("around -v .1") == CommandResult { stdout: "{suite}\n" }
+  })
+}
+
+test "around's default cases may be on both sides of a power of ten" with scenarios {
+  suite = """
+    # decimal\tbits\tkind\thardness
+    9.9999999999999983222784e22\t44b52d02c7e14af6\ttie\tinf
+    1e23\t44b52d02c7e14af6\ttie\tinf
+    9.{"9".repeat(1999)}e22\t44b52d02c7e14af6\tnear-below\t6643.86
+    9.9999999999999983222783{"9".repeat(1977)}e22\t44b52d02c7e14af5\tnear-below\t6643.86
+    9.9999999999999983222784{"0".repeat(1976)}1e22\t44b52d02c7e14af6\tnear-above\t6643.86
+    1.{"0".repeat(1998)}1e23\t44b52d02c7e14af7\tnear-above\t6640.53
+    9.9999999999999983222783e22\t44b52d02c7e14af5\tnear-below\t76.40
+    9.9999999999999983222785e22\t44b52d02c7e14af6\tnear-above\t76.40
+    9.9999999999999983223e22\t44b52d02c7e14af6\tnear-above\t68.65
+    9.9999999999999983222e22\t44b52d02c7e14af5\tnear-below\t66.79
+    9.9999999999999999999e22\t44b52d02c7e14af6\tnear-below\t66.44
+    9.999999999999998322e22\t44b52d02c7e14af5\tnear-below\t64.96
+    9.999999999999998323e22\t44b52d02c7e14af6\tnear-above\t63.59
+    9.999999999999999999e22\t44b52d02c7e14af6\tnear-below\t63.12
+    1.0000000000000000001e23\t44b52d02c7e14af7\tnear-above\t63.12
+    9.99999999999999832e22\t44b52d02c7e14af5\tnear-below\t61.93
+    9.99999999999999833e22\t44b52d02c7e14af6\tnear-above\t60.17
+    9.99999999999999999e22\t44b52d02c7e14af6\tnear-below\t59.79
+    1.000000000000000001e23\t44b52d02c7e14af7\tnear-above\t59.79
+    9.9999999999999983e22\t44b52d02c7e14af5\tnear-below\t58.64
+    9.9999999999999984e22\t44b52d02c7e14af6\tnear-above\t56.84
+    9.9999999999999999e22\t44b52d02c7e14af6\tnear-below\t56.47
+    1.00000000000000001e23\t44b52d02c7e14af7\tnear-above\t56.47
+    9.999999999999998e22\t44b52d02c7e14af5\tnear-below\t54.78
+    9.999999999999999e22\t44b52d02c7e14af6\tnear-above\t53.71
+    """
+  with_tool(() => {
+    expect run_command("around -v 1e23") == CommandResult { stdout: "{suite}\n" }
+  })
+}
+
+test "around has the same default digit counts for halves" with scenarios {
+  suite = """
+    # decimal\tbits\tkind\thardness
+    2.98023223876953125e-8\t0000\ttie\tinf
+    2.98023223876953124{"9".repeat(1982)}e-8\t0000\tnear-below\t6642.11
+    2.98023223876953125{"0".repeat(1981)}1e-8\t0001\tnear-above\t6642.11
+    2.9802322387695312499e-8\t0000\tnear-below\t64.69
+    2.9802322387695312501e-8\t0001\tnear-above\t64.69
+    2.980232238769531249e-8\t0000\tnear-below\t61.37
+    2.980232238769531251e-8\t0001\tnear-above\t61.37
+    2.98023223876953124e-8\t0000\tnear-below\t58.05
+    2.98023223876953126e-8\t0001\tnear-above\t58.05
+    2.9802322387695312e-8\t0000\tnear-below\t55.73
+    2.9802322387695313e-8\t0001\tnear-above\t55.73
+    2.980232238769531e-8\t0000\tnear-below\t53.40
+    2.980232238769532e-8\t0001\tnear-above\t51.82
+    2.98023223876953e-8\t0000\tnear-below\t51.08
+    2.98023223876954e-8\t0001\tnear-above\t48.28
+    """
+  with_tool(() => {
+    expect run_command("around -f f16 -b 0") == CommandResult { stdout: "{suite}\n" }
   })
 }
 

@@ -96,7 +96,7 @@ for format in (F64, F32, F16):
 
 # These three faults all pass generate's default cases, and around's have to catch each.
 powers = [int(bits_of(F64, Fraction(2) ** log), 16) for log in range(-1074, 1025)]
-defaults = check_around(F64, [0, *powers], [*range(15, 21), "full"], options=[])
+defaults = check_around(F64, [0, *powers], [*range(15, 21), "full", 2000], options=[])
 assert run("around").stdout == defaults and exit_code_for(defaults, float) == 0
 for faulty in (overflows_early, stays_subnormal, keeps_twenty_digits):
     assert exit_code_for(defaults, faulty) == 1, faulty.__name__

@@ -27,6 +27,9 @@ round_trip generate --digits 768 --count 1 --ties 0
 round_trip generate --exponents -300 --digits 100000
 [ "$total" = 10 ]
 
+round_trip around
+[ "$total" = 56953 ]
+
 round_trip around --format f16 --bits 0..7c00 --digits 1..8,full
 [ "$(grep -c tie cases)" = 31744 ]
 
@@ -42,6 +45,7 @@ round_trip around --values "1.$(printf %0120000d 1)e23"
 { "$PROGRAM" generate; "$PROGRAM" around; } > joined
 awk '!seen[$1]++' joined > distinct
 total=$(grep -vc '^#' distinct)
+[ "$total" = 95140 ]
 [ "$(grep -vc '^#' joined)" = $((total + 59)) ]
 [ "$(cut -f 1,2 joined | "$PROGRAM" check joined)" = "# 0 of $total cases failed" ]
 
