@@ -706,3 +706,37 @@ test "by default, around fails a parser that drops late digits, at any finite fl
     expect run_command("check cases", input: answers_to(cases, format, kept_digits)).exit_code == 1
   })
 }
+
+fn refusal_for_no_lf(line_number: Int) -> CommandResult {
+  refusal(
+    "line {line_number} of the cases: it doesn't end in LF, so the file may be cut short"
+      + " (if it's whole, add a newline)"
+  )
+}
+
+test "check refuses a double that's cut down to a true case for halves" with scenarios {
+  with_tool(() => {
+    write_file("cases", "{generate.header}1.9999999999999999e0\t4000")
+    expect run_command("check cases", input: "1.9999999999999999e0 4000000000000000\n")
+      == refusal_for_no_lf(2)
+  })
+}
+
+const three_cases = "9.9999999999999983e22\t44b52d02c7e14af5\tnear-below\t58.64\n"
+  + "9.9999999999999984e22\t44b52d02c7e14af6\tnear-above\t56.84\n"
+  + "9.9999999999999999e22\t44b52d02c7e14af6\tnear-below\t56.47\n"
+
+test "check refuses cases that are cut inside the last column" with scenarios {
+  with_tool(() => {
+    write_file("cases", generate.header + three_cases.trim_suffix("47\n"))
+    expect run_command("check cases", input: answers_to(three_cases, :f64)) == refusal_for_no_lf(4)
+  })
+}
+
+test "check refuses a last line of the cases with no LF, whatever it holds" with scenarios {
+  last = each("1e0 3c00", "1e0 3c00\r", "1e0 3c0", three_cases.cut('\n').0, "# deci", " \t", "\r")
+  with_tool(() => {
+    write_file("cases", "{generate.header}{three_cases}{last}")
+    expect run_command("check cases", input: answers_to(three_cases, :f64)) == refusal_for_no_lf(5)
+  })
+}
