@@ -740,3 +740,48 @@ test "check refuses a last line of the cases with no LF, whatever it holds" with
     expect run_command("check cases", input: answers_to(three_cases, :f64)) == refusal_for_no_lf(5)
   })
 }
+
+// A command that writes a few cases, or sometimes none.
+data SmallSuite { is_around: Bool, format: Format, exponent: Small, length: Length }
+
+fn SmallSuite.output(self) -> Text {
+  command = if @is_around { "around -v 2e{@exponent}" } else { "generate -n 2 -e {@exponent}" }
+  run_command("{command} -f {@format.name} -d {@length}").stdout
+}
+
+// The first two columns of the cases are a correct parser's answers.
+fn right_answers(cases: Str) -> Text {
+  cases.lines().map(line => line.split('\t').list()[..2].join(" ")).join("\n")
+}
+
+fn expect_whole_lines_or_refusal(left: Str) {
+  write_file("cases", left)
+  whole = left.split_inclusive('\n').filter(line => line.ends_with("\n"))
+  run = run_command("check cases", input: right_answers(whole.join("")))
+  if whole.join("") != left {
+    expect run == refusal_for_no_lf(whole.size + 1)
+  } else if whole.size <= 1 {
+    expect run == refusal("there are no cases to check")
+  } else {
+    total = (whole.size - 1).with_noun("case", "cases")
+    expect run == CommandResult { stdout: "# 0 of {total} failed\n" }
+  }
+}
+
+test "a suite that's cut anywhere is refused, or its whole lines are marked" (
+  suite: SmallSuite,
+  cut: Size,
+) with scenarios {
+  with_tool(() => {
+    cases = suite.output()
+    expect_whole_lines_or_refusal(cases[..cut % (cases.size + 1)])
+  })
+}
+
+// The bits of 2 begin with 4000 in every format, so here a cut can leave another format's case.
+test "no cut of the cases around 2 blames a correct parser" with scenarios {
+  with_tool(() => {
+    cases = run_command("around -v 2 -d 17 -f {each(Format.all).name}").stdout
+    for cut in 0..=cases.size { expect_whole_lines_or_refusal(cases[..cut]) }
+  })
+}
