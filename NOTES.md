@@ -30,11 +30,14 @@ Here and below, a rule about cases covers both `generate` and `around`, unless i
     decimal of that length in its gap is closer than the one listed on its side. A side or a tie is
     left out only if there's no such decimal.
 11. `check` accepts any output of `around` that has a case, and a correct parser passes it.
-12. Listing a case again, later in the file, never changes `check`'s report or exit code. Nor does
-    repeating a line of the answers.
-13. Files with no repeats get the same report and exit code as when `check` refused repeats.
+12. Listing a case again, on a whole line later in the file, never changes `check`'s report or exit
+    code. Nor does repeating a line of the answers.
+13. Files with no repeats get the same report and exit code as when `check` refused repeats, unless
+    the cases are refused for their line ends.
 14. The default `around` suite fails a parser that drops every digit after the Nth, for any N below
     2,000, in every format.
+15. Wherever one output of `generate` or `around` is cut, `check` either refuses it or marks just the
+    whole lines that are left. It never blames a correct parser.
 
 ## Other rules
 - The floats are IEEE 754 doubles by default, as a browser's numbers are. Singles and halves are

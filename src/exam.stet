@@ -8,6 +8,7 @@ import ./floats { Format }
 
 // What's wrong with a line of the cases or the answers.
 pub table Problem | message: Str {
+  no_lf           | "it doesn't end in a newline (LF); add one, unless the file was cut short"
   not_a_case      | "expected a decimal such as 1.25e3, and then its bits as 4, 8 or 16 hex digits"
   out_of_range    | "the decimal is outside the format's range"
   wrong_bits      | "the bits aren't the decimal's correct rounding"
@@ -28,7 +29,11 @@ pub type Exam { questions: Map<Text, Question> = Map() }
 pub fn Exam.new() -> Exam { Exam {} }
 
 // The case is worked out again from its decimal, so a damaged file can't blame a correct parser.
+// The line comes with its ending.
 pub fn Exam.read_case(edit self, line: Str) {
+  // No part of a line is taken for the whole. Bits that are cut short can be another format's.
+  claim if succeeds { line.ends_with("\n") }
+
   // No case is skipped or replaced, and none starts out with an answer.
   spec spelled = line.word_list()
   claim if succeeds and not is_ignored(line) {
@@ -49,6 +54,7 @@ pub fn Exam.read_case(edit self, line: Str) {
     identical(self, old self)
   }
 
+  if not line.ends_with("\n") { fail Problem.no_lf }
   if is_ignored(line) { return }
   [text, hex, ..] = line.words().list() else fail Problem.not_a_case
   number = decimals.parse(text) else fail Problem.not_a_case

@@ -8,7 +8,7 @@ const case_lines = """
 
 fn marked(case_text: Str, answer_text: Str) -> Exam {
   var exam = Exam()
-  for line in case_text.lines() { exam.read_case(line) }
+  for line in case_text.lines() { exam.read_case("{line}\n") }
   for line in answer_text.lines() { exam.read_answer(line) }
   exam
 }
@@ -235,10 +235,10 @@ test "a line of one character is skipped or refused" {
   character = Char(u8(each(0..128)))
   var exam = marked(case_lines, "")
   if character is ' ' | '\t' | '\n' | '\r' | '\u{c}' | '#' {
-    exam.read_case("{character}")
+    exam.read_case("{character}\n")
     exam.read_answer("{character}")
   } else {
-    expect exam.read_case("{character}") fails :not_a_case
+    expect exam.read_case("{character}\n") fails :not_a_case
     expect exam.read_answer("{character}") fails :unknown_case
   }
 

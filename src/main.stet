@@ -161,15 +161,27 @@ fn print_suite(suite: generate.Suite) {
   })
 }
 
-// Names the line in any problem that `handle` finds. Standard input is read if there's no path.
+// Passes each line to `handle` with its ending, and names the line in any problem that's found.
+// Standard input is read if there's no path.
 fn read_lines(path: Path?, name: Str, handle: fn(Str) fails Problem) {
-  var line_number = 0
-  io.reader_or_stdin(path).each_line(line => {
+  var input = io.reader_or_stdin(path), line_number = 0
+  while read_line_with_ending(edit input) is some(line) {
     line_number += 1
-    handle(line.utf8_lossy()) catch problem {
+    handle(line) catch problem {
       fail Refusal { message: "line {line_number} of the {name}: {problem.message}" }
     }
-  })
+  }
+}
+
+const byte_order_mark = "\u{feff}"
+
+// std's `read_line` and `each_line` don't say whether the last line had an ending.
+fn read_line_with_ending(edit input: io.Reader) -> Text? {
+  start = input.position()
+  var bytes = try input.read_until('\n')
+  if input.position() > start + bytes.size { bytes.push('\n') }
+  line = if start == 0 { bytes.strip_prefix(byte_order_mark) else bytes } else { bytes }
+  if line.is_empty() { none } else { line.utf8_lossy() }
 }
 
 fn run_check(cases: Path, answers: Path?) -> u8 {

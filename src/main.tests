@@ -709,8 +709,8 @@ test "by default, around fails a parser that drops late digits, at any finite fl
 
 fn refusal_for_no_lf(line_number: Int) -> CommandResult {
   refusal(
-    "line {line_number} of the cases: it doesn't end in LF, so the file may be cut short"
-      + " (if it's whole, add a newline)"
+    "line {line_number} of the cases: it doesn't end in a newline (LF);"
+      + " add one, unless the file was cut short"
   )
 }
 
@@ -783,5 +783,20 @@ test "no cut of the cases around 2 blames a correct parser" with scenarios {
   with_tool(() => {
     cases = run_command("around -v 2 -d 17 -f {each(Format.all).name}").stdout
     for cut in 0..=cases.size { expect_whole_lines_or_refusal(cases[..cut]) }
+  })
+}
+
+test "check skips a byte-order mark at the start of either file, and nowhere else" with scenarios {
+  line = "\u{feff}1e0 3c00\n"
+  with_tool(() => {
+    write_file("cases", line)
+    expect run_command("check cases", input: line)
+      == CommandResult { stdout: "# 0 of 1 case failed\n" }
+    expect run_command("check cases", input: line.repeat(2))
+      == refusal("line 2 of the answers: the decimal isn't one of the cases")
+    write_file("cases", line.trim_end())
+    expect run_command("check cases") == refusal_for_no_lf(1)
+    write_file("cases", "\u{feff}")
+    expect run_command("check cases") == refusal("there are no cases to check")
   })
 }
