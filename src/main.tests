@@ -800,3 +800,56 @@ test "check skips a byte-order mark at the start of either file, and nowhere els
     expect run_command("check cases") == refusal("there are no cases to check")
   })
 }
+
+fn refusal_for_text_after_cr(line_number: Int) -> CommandResult {
+  refusal(
+    "line {line_number} of the cases: text follows a carriage return (CR);"
+      + " end each line with LF or CR LF"
+  )
+}
+
+test "check refuses cases that are separated by CR alone" with scenarios {
+  with_tool(() => {
+    write_file("cases", three_cases.replace("\n", "\r") + each("\n", ""))
+    expect run_command("check cases", input: "9.9999999999999983e22 44b52d02c7e14af5\n")
+      == refusal_for_text_after_cr(1)
+  })
+}
+
+test "check refuses cases that follow a CR in a comment" with scenarios {
+  whole = "{generate.header}1e23\t44b52d02c7e14af6\ttie\tinf\n"
+  hidden = "{generate.header}{three_cases}".replace("\n", "\r")
+  with_tool(() => {
+    write_file("cases", "{whole}{hidden}{whole}")
+    expect run_command("check cases", input: "1e23 44b52d02c7e14af6\n")
+      == refusal_for_text_after_cr(3)
+  })
+}
+
+test "check takes CR LF, white space after a CR, and a last answer with no LF" with scenarios {
+  cases = "{generate.header}{three_cases}1e23 44b52d02c7e14af6\r \n"
+  answers = "{right_answers(three_cases)}\n1e23 44b52d02c7e14af6"
+  with_tool(() => {
+    write_file("cases", cases.replace("\n", "\r\n"))
+    expect run_command("check cases", input: answers.replace("\n", "\r\n"))
+      == CommandResult { stdout: "# 0 of 4 cases failed\n" }
+  })
+}
+
+test "a CR in the answers is only white space" with scenarios {
+  with_tool(() => {
+    write_file("cases", "1e0 3c00\n")
+    expect run_command("check cases", input: "\r1e0\r3c00\r")
+      == CommandResult { stdout: "# 0 of 1 case failed\n" }
+  })
+}
+
+test "check names the first bad line of the cases, whatever is wrong after it" with scenarios {
+  with_tool(() => {
+    write_file("cases", "1e0 3c01\n\r1e0 3c00\n1e0")
+    expect run_command("check cases")
+      == refusal("line 1 of the cases: the bits aren't the decimal's correct rounding")
+    write_file("cases", "\r\r\n\r1e0 3c00\n1e0 3c01\n1e0")
+    expect run_command("check cases") == refusal_for_text_after_cr(2)
+  })
+}
