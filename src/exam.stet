@@ -34,6 +34,13 @@ pub fn Exam.read_case(edit self, line: Str) {
   // No part of a line is taken for the whole. Bits that are cut short can be another format's.
   claim if succeeds { line.ends_with("\n") }
 
+  // No case can hide behind a CR, as extra columns or in a comment.
+  claim if succeeds {
+    every later in 0..line.size {
+      if line.bytes[..later].has('\r') { line[later].is_space() }
+    }
+  }
+
   // No case is skipped or replaced, and none starts out with an answer.
   spec spelled = line.word_list()
   claim if succeeds and not is_ignored(line) {

@@ -853,3 +853,34 @@ test "check names the first bad line of the cases, whatever is wrong after it" w
     expect run_command("check cases") == refusal_for_text_after_cr(2)
   })
 }
+
+table LineEnd | spelling: Str {
+  lf          | "\n"
+  cr_lf       | "\r\n"
+  cr          | "\r"
+}
+
+type LineEnds = List<LineEnd> where it.size >= 1
+
+// With no answers, the report has a row for each case that was marked.
+test "however a suite's lines end, all of its cases are marked or it's refused" (
+  suite: SmallSuite,
+  has_header: Bool,
+  drawn: LineEnds,
+) with scenarios {
+  with_tool(() => {
+    output = suite.output()
+    cases = if has_header { output[..] } else { output.trim_prefix(generate.header) }
+    write_file("cases", cases)
+    with_lf = run_command("check cases")
+
+    lines = cases.lines()
+    ends = List.filled_by(lines.size, at => drawn[at % drawn.size])
+    write_file("cases", List.filled_by(lines.size, at => lines[at] + ends[at].spelling).join(""))
+    expect run_command("check cases") == match ends.find(:cr) {
+      none => with_lf
+      some(at) if at == lines.size - 1 => refusal_for_no_lf(at + 1)
+      some(at) => refusal_for_text_after_cr(at + 1)
+    }
+  })
+}
