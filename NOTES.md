@@ -38,6 +38,8 @@ Here and below, a rule about cases covers both `generate` and `around`, unless i
     2,000, in every format.
 15. Wherever one output of `generate` or `around` is cut, `check` either refuses it or marks just the
     whole lines that are left. It never blames a correct parser.
+16. Whether a suite's lines end in LF, CR LF, CR or a mix, `check` marks all of its cases or refuses
+    the file.
 
 ## Other rules
 - The floats are IEEE 754 doubles by default, as a browser's numbers are. Singles and halves are
@@ -73,5 +75,10 @@ Here and below, a rule about cases covers both `generate` and `around`, unless i
 - An answer has to spell its decimal as the case does. One for an unknown decimal stops the check
   with exit code 2. A case may be answered any number of times, however often it was listed.
 - An answer with anything after its bits is unreadable, and so is `0x` with no digits.
-- Blank lines, and lines that begin with `#`, are ignored in both files.
+- Blank lines, and lines that begin with `#`, are ignored in both files, though in the cases their
+  line ends are checked first. A byte-order mark at a file's start is ignored too, so a file that has
+  nothing else is empty.
+- White space is a space, a tab, a form feed, CR or LF.
+- A line of the cases with several faults is refused for text after a CR first, and then for having
+  no LF.
 - Failures are listed in the order of the cases, each at the place of its first line.

@@ -111,8 +111,13 @@ width. One that's `missing` is a failure too, and so is one that's `unreadable`,
 hex or its value is too large for the format. The exit code is 0 if every case passed, 1 if any
 failed, and 2 for a bad option or file.
 
-A cases file is refused if its last line doesn't end in LF, even if that's a comment or only white
-space, since the file may have been cut short. The answers' last line needs no LF.
+End every line of the cases with LF or CR LF. `check` refuses the file, exits with 2 and names the
+first bad line, counting by LF, if:
+- the last line doesn't end in LF, even if it's a comment or only white space, since the file may
+  have been cut short
+- anything but white space follows a CR in a line, even in a comment, since that may be more cases
+
+Neither rule applies to the answers, so their last line needs no LF.
 
 A cases file that ends after a whole line is a smaller suite, so `head` can pick the hardest cases.
 `check` can't tell such a file from one whose writing failed there.

@@ -8,6 +8,7 @@ import ./floats { Format }
 
 // What's wrong with a line of the cases or the answers.
 pub table Problem | message: Str {
+  text_after_cr   | "text follows a carriage return (CR); end each line with LF or CR LF"
   no_lf           | "it doesn't end in a newline (LF); add one, unless the file was cut short"
   not_a_case      | "expected a decimal such as 1.25e3, and then its bits as 4, 8 or 16 hex digits"
   out_of_range    | "the decimal is outside the format's range"
@@ -61,6 +62,8 @@ pub fn Exam.read_case(edit self, line: Str) {
     identical(self, old self)
   }
 
+  // A file whose lines end in CR alone has both problems, and adding an LF wouldn't mend it.
+  if not line[line.find_or_end('\r')..].trim().is_empty() { fail Problem.text_after_cr }
   if not line.ends_with("\n") { fail Problem.no_lf }
   if is_ignored(line) { return }
   [text, hex, ..] = line.words().list() else fail Problem.not_a_case
