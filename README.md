@@ -119,8 +119,15 @@ first bad line, counting by LF, if:
 
 Neither rule applies to the answers, so their last line needs no LF.
 
-A cases file that ends after a whole line is a smaller suite, so `head` can pick the hardest cases.
-`check` can't tell such a file from one whose writing failed there.
+## Making a short suite
+
+Any choice of a suite's whole lines is a smaller suite. But ties are ranked first, so `head` may pick
+nothing else. The first 296 cases of `generate` are all ties, and a parser that rounds to 64 bits and
+then to a double passes them. This keeps the header, 100 ties, and the 100 hardest near misses on
+each side of a midpoint, which do catch that parser:
+
+    $ halfway generate > all.tsv
+    $ awk -F '\t' '++seen[$3] <= 100' all.tsv > short.tsv
 
 ## Checking both suites in one run
 
