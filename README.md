@@ -132,12 +132,19 @@ each side of a midpoint, which do catch that parser:
 ## Checking both suites in one run
 
 Join the outputs as they are, with their headers. Here `harness` is your own program, which prints
-each decimal that it reads and the parser's bits.
+each decimal that it reads and the parser's bits. It has to read lines of over 2,000 characters. For
+a correct parser, this nightly script prints `# 0 of 95140 cases failed`.
 
-    $ halfway generate > cases.tsv
-    $ halfway around >> cases.tsv
-    $ harness < cases.tsv | halfway check cases.tsv
-    # 0 of 95140 cases failed
+    #!/bin/sh
+    set -e
+    halfway generate > cases.tsv
+    halfway around >> cases.tsv
+    harness < cases.tsv > answers.txt
+    halfway check cases.tsv answers.txt
+
+Keep the `set -e`, which stops the script when a command fails, and don't join the steps by pipes,
+which would hide a failure. `check` can't tell that whole lines are missing, or that a suite was cut
+before another was joined to it, so a parser could pass on part of the cases.
 
 The two suites share 59 decimals. A case that's listed more than once counts once, and keeps the
 place of its first line. The columns after the bits needn't match, but wrong bits are refused on any

@@ -37,3 +37,15 @@ assert Counter(row[2] for row in short) == {"tie": 100, "near-below": 100, "near
 report = run("check", "short.tsv", text="".join(f"{x} {rounded_twice(x)}\n" for x, *_ in short))
 assert report.returncode == 1
 assert {row[3] for row in rows(report.stdout)} == {"near-below", "near-above"}
+
+# The nightly script passes a correct parser, and gives no report if an earlier command fails.
+NIGHTLY, HARNESS = "Checking both suites in one run", "cut -f 1,2"
+result = run_section(NIGHTLY, halfway=HALFWAY, harness=HARNESS)
+assert (result.returncode, result.stdout) == (0, "# 0 of 95140 cases failed\n")
+for halfway, harness in (
+    (f'{HALFWAY}; [ "$1" != generate ] || exit 9', HARNESS),
+    (f'{HALFWAY}; [ "$1" != around ] || exit 9', HARNESS),
+    (HALFWAY, f"{HARNESS}; exit 9"),
+):
+    result = run_section(NIGHTLY, halfway=halfway, harness=harness)
+    assert (result.returncode, result.stdout) == (9, ""), (halfway, harness)
