@@ -10,9 +10,9 @@ Two commands make cases. They catch different faults, so a nightly job should ru
 - Use `generate` to see whether a parser computes precisely enough. It searches whole exponents for
   the short decimals that come closest to any midpoint.
 - Use `around` to aim at particular floats, such as one from a bug report, or the format's edges,
-  where parsers overflow and underflow. It also writes midpoints in full, and decimals of 2,000
-  digits beside them. So its default suite catches a parser that drops every digit after the Nth,
-  for any N below 2,000.
+  where numbers begin to round to zero or infinity (though [not beyond](#where-the-cases-stop)). It
+  also writes midpoints in full, and decimals of 2,000 digits beside them. So its default suite
+  catches a parser that drops every digit after the Nth, for any N below 2,000.
 
 ## Searching exponents: `generate`
 
@@ -82,6 +82,18 @@ The columns and the ranking are those of `generate`, and no decimal is listed tw
 56,953 cases take 0.2 s and fill a file of 23 MB. A million short ones take about 2 s and 250 MB of
 memory. Here too a huge request isn't refused, so `-b 0..7ff0000000000000` runs until memory is used
 up.
+
+## Where the cases stop
+
+| Format | No case is under | Lowest midpoint, about | Highest midpoint, about | Every case is under |
+|-|-|-|-|-|
+| `f64` | 1e-324 | 2.47e-324 | 1.7976931348623158e308 | 2^1024, about 1.7976931348623159e308 |
+| `f32` | 1e-46 | 7.01e-46 | 3.4028236e38 | 2^128, about 3.4028237e38 |
+| `f16` | 1e-8 | 2.98e-8 | 65520 | 2^16, or 65536 |
+
+The default suites stop sooner, just past those two midpoints. Numbers beyond the limits, such as the
+doubles `1e-325` and `2e308`, are near no midpoint. No suite has them, and `check` refuses them if you
+add them by hand. So a parser that gets them wrong still passes, and they need other tests.
 
 ## Checking a parser
 

@@ -884,3 +884,22 @@ test "however a suite's lines end, all of its cases are marked or it's refused" 
     }
   })
 }
+
+test "the cases stop at each format's lowest exponent, and at the power of two for infinity"
+    with scenarios {
+  (last, beyond, bits) = each(
+    ("1e-324", "9.9e-325", "0000000000000000"),
+    ("1e-324", "1e-325", "0000000000000000"),
+    ("1.7976931348623159e308", "1.797693134862316e308", "7ff0000000000000"),
+    ("1.7976931348623159e308", "2e308", "7ff0000000000000"),
+    ("1e-46", "9.9e-47", "00000000"),
+    ("3.4028236e38", "3.4028237e38", "7f800000"),
+    ("1e-8", "9.9e-9", "0000"),
+    ("6.55359e4", "6.5536e4", "7c00"),
+  )
+  with_tool(() => {
+    write_file("cases", "{last} {bits}\n{beyond} {bits}\n")
+    expect run_command("check cases")
+      == refusal("line 2 of the cases: the decimal is outside the format's range")
+  })
+}
