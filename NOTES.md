@@ -1,13 +1,7 @@
 # Notes
 
 ## Open questions about the spec
-1. What if a decimal's answers disagree? The ticket on joined suites doesn't say. By rules 6 and 8,
-   one wrong or unreadable answer fails the case, even beside a right one. The row shows wrong bits
-   rather than `unreadable`, and the highest if there are several, so that rule 12 holds wherever a
-   line is repeated. Would you rather see the first wrong answer?
-2. What if a decimal is listed in two formats, as when suites of doubles and singles are joined?
-   Those are two cases, and an answer doesn't say which it's for. So the file is still refused, with
-   exit code 2. Do you need to check several formats of one decimal in a run?
+None.
 
 ## Rules that must always hold
 Here and below, a rule about cases covers both `generate` and `around`, unless it names one.
@@ -36,8 +30,8 @@ Here and below, a rule about cases covers both `generate` and `around`, unless i
     the cases are refused for their line ends.
 14. The default `around` suite fails a parser that drops every digit after the Nth, for any N below
     2,000, in every format.
-15. Wherever one output of `generate` or `around` is cut, `check` either refuses it or marks just the
-    whole lines that are left. It never blames a correct parser.
+15. Wherever one output of `generate` or `around` is cut, `check` either refuses it or marks just
+    the whole lines that are left. It never blames a correct parser.
 16. Whether a suite's lines end in LF, CR LF, CR or a mix, `check` marks all of its cases or refuses
     the file.
 
@@ -76,8 +70,8 @@ Here and below, a rule about cases covers both `generate` and `around`, unless i
   with exit code 2. A case may be answered any number of times, however often it was listed.
 - An answer with anything after its bits is unreadable, and so is `0x` with no digits.
 - Blank lines, and lines that begin with `#`, are ignored in both files, though in the cases their
-  line ends are checked first. A byte-order mark at a file's start is ignored too, so a file that has
-  nothing else is empty.
+  line ends are checked first. A byte-order mark at a file's start is ignored too, so a file that
+  has nothing else is empty.
 - White space is a space, a tab, a form feed, CR or LF.
 - A line of the cases with several faults is refused for text after a CR first, and then for having
   no LF.

@@ -68,9 +68,9 @@ two, subnormal ones too. The lists can be repeated and mixed, they add up, and e
 are spelled as an answer's may be (see below). A value may have any length and any exponent, and may
 round to zero or infinity. It can't have a sign in front, or be `inf` or a range.
 
-**Your harness has to read long lines.** By default some have over 2,000 characters, in every format,
-whether or not you name floats. It has to pass each decimal to the parser whole, and print it whole
-in its answer. Any `-d` replaces the whole default, so `-d 15..20` gives only short lines.
+**Your harness has to read long lines.** By default some have over 2,000 characters, in every
+format, whether or not you name floats. It has to pass each decimal to the parser whole, and print
+it whole in its answer. Any `-d` replaces the whole default, so `-d 15..20` gives only short lines.
 
 A float has a midpoint with each neighbor, so zero and infinity have one each. For each midpoint and
 digit count, `around` lists the largest decimal below the midpoint, the smallest above it, and the
@@ -85,15 +85,15 @@ up.
 
 ## Where the cases stop
 
-| Format | No case is under | Lowest midpoint, about | Highest midpoint, about | Every case is under |
+| Format | Cases start at | Lowest midpoint, about | Highest midpoint, about | Cases stop short of |
 |-|-|-|-|-|
 | `f64` | 1e-324 | 2.47e-324 | 1.7976931348623158e308 | 2^1024, about 1.7976931348623159e308 |
 | `f32` | 1e-46 | 7.01e-46 | 3.4028236e38 | 2^128, about 3.4028237e38 |
 | `f16` | 1e-8 | 2.98e-8 | 65520 | 2^16, or 65536 |
 
-The default suites stop sooner, just past those two midpoints. Numbers beyond the limits, such as the
-doubles `1e-325` and `2e308`, are near no midpoint. No suite has them, and `check` refuses them if you
-add them by hand. So a parser that gets them wrong still passes, and they need other tests.
+The default suites stop sooner, just past those two midpoints. Numbers beyond the limits, such as
+the doubles `1e-325` and `2e308`, are near no midpoint. No suite has them, and `check` refuses them
+if you add them by hand. So a parser that gets them wrong still passes, and they need other tests.
 
 ## Checking a parser
 
@@ -115,7 +115,8 @@ cutting each number to 19 digits as a careless parser might:
     # the easiest near miss that was rounded wrongly demanded 77 bits
 
 The precision is the fewest bits p for which an error of `midpoint / 2^p` leaves the decimal on its
-own side of the midpoint. A tie has to be computed exactly.
+own side of the midpoint. A tie has to be computed exactly. Any wrong bits count as "rounded
+wrongly", even a NaN's, so look at a row's answer before you blame the parser's precision.
 
 An answer's bits are marked by their value. They may be in either case, with or without `0x` or
 `0X`, and have any number of zeros at the start. A wrong answer is reported at the format's own
@@ -133,10 +134,10 @@ Neither rule applies to the answers, so their last line needs no LF.
 
 ## Making a short suite
 
-Any choice of a suite's whole lines is a smaller suite. But ties are ranked first, so `head` may pick
-nothing else. The first 296 cases of `generate` are all ties, and a parser that rounds to 64 bits and
-then to a double passes them. This keeps the header, 100 ties, and the 100 hardest near misses on
-each side of a midpoint, which do catch that parser:
+Any choice of a suite's whole lines is a smaller suite. But ties are ranked first, so `head` may
+pick nothing else. The first 296 cases of `generate` are all ties, and a parser that rounds to 64
+bits and then to a double passes them. This keeps the header, 100 ties, and the 100 hardest near
+misses on each side of a midpoint, which do catch that parser:
 
     $ halfway generate > all.tsv
     $ awk -F '\t' '++seen[$3] <= 100' all.tsv > short.tsv
@@ -160,7 +161,8 @@ before another was joined to it, so a parser could pass on part of the cases.
 
 The two suites share 59 decimals. A case that's listed more than once counts once, and keeps the
 place of its first line. The columns after the bits needn't match, but wrong bits are refused on any
-line. So is a decimal that's listed in two formats, since an answer doesn't say which it's for.
+line. So is a decimal that's listed in two formats, since an answer doesn't say which it's for. Give
+each format a run of its own.
 
 A case needs one answer, and may have any number. It passes only if all of them are right, and
 otherwise has one row and counts as one failure. If they disagree, the row shows the highest wrong
@@ -191,14 +193,16 @@ sort.
 
 **Proved of `around`** (src/around.stet, src/gaps.stet, src/values.stet and src/main.stet):
 - It uses all of the floats and digit counts that you name, `full` included, and no others.
-- A `-v` value names the float that it correctly rounds to. For a value whose exponent doesn't fit in
-  32 bits, that's only tested.
+- A `-v` value names the float that it correctly rounds to. For a value whose exponent doesn't fit
+  in 32 bits, that's only tested.
 - Each case has the format and a digit count that you named, and lies strictly between one of your
   floats and its neighbor. No decimal of that length between those two is closer to their midpoint
   on the same side.
 - The case below, on or above a midpoint is left out only if there's no such decimal.
 
 **Proved of `check`** (src/exam.stet):
+- A line of the cases, even a comment or a blank one, is refused if it doesn't end in LF, or if
+  anything but white space follows a CR. Splitting the file into lines is only tested.
 - A line of the cases is refused if its bits are wrong. A new case starts with no answer, and no
   later line removes or replaces a case.
 - Listing a decimal again changes nothing, and is refused if the format or the bits differ.
@@ -222,8 +226,10 @@ sort.
   whole outputs with Python's fractions, for every half, the doubles' edges and samples of the rest.
 - That the default `around` suite catches a parser that drops late digits. test/late_digits.py tries
   every cutoff below 2,000, in each format.
-- That `check` reads every line of both files, skips just the blank ones and the comments, reads each
-  case's decimal correctly, and refuses an answer for an unknown decimal.
+- That `check` reads every line of both files, skips just the blank ones and the comments, reads
+  each case's decimal correctly, and refuses an answer for an unknown decimal.
+- That a suite that's cut short is refused or has just its whole lines marked, and that one with any
+  mix of line ends is refused or has all of its cases marked.
 - The rest of the report: that its rows are in the order of the cases file, their middle columns,
   which of several failing answers is shown, and the line about the easiest near miss.
 - Reading the options and their lists, and the defaults, such as the format's edges.

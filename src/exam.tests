@@ -253,3 +253,8 @@ test "the easiest miss is one that failed, and not an easier one that passed" {
       "# 3 of 4 cases failed\n# the easiest near miss that was rounded wrongly demanded 111 bits\n"
     )
 }
+
+test "any wrong bits count as rounded wrongly, even a NaN's" {
+  report = marked("3e-300 01c01297d23ab683", "3e-300 7ff8000000000000").report()
+  expect report.ends_with("# the easiest near miss that was rounded wrongly demanded 55 bits\n")
+}
