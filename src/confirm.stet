@@ -142,11 +142,6 @@ proof fn middle_is_nearer(format: Format, number: Scientific, low: Int, middle: 
 
   floats_ascend(format, low, middle)
   floats_ascend(format, middle, high)
-  denominator = denominator_of(number)
-
-  // Both gaps keep their direction when they're scaled by the denominator.
-  prove denominator * float_units(format, low) < denominator * float_units(format, middle)
-  prove denominator * float_units(format, middle) < denominator * float_units(format, high)
 }
 
 // If a neighbor is no nearer, then every float beyond it is farther.

@@ -222,7 +222,6 @@ pub fn Exam.report(self) -> Text {
   var report: Text = header
   spec var done = 0
   for _, question in @questions {
-    invariant done == @questions.size - _rest.size()
     invariant report == header.bytes + failure_rows(@questions.values()[..done])
 
     spec done += 1

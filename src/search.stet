@@ -64,8 +64,6 @@ pub fn near_misses(target: Target, count: Size) -> List<Case> {
       target.covers(other.band.first.value(), other.band.last.value())
     }
 
-    invariant every head in heads.items() { target.matches(head.0) }
-
     if side.next() is some(digits) { heads.push((target.case(digits), index), head_first) }
   }
 

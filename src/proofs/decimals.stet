@@ -36,7 +36,6 @@ proof fn text_gives_order(a: [u8], b: [u8], width: Int) {
   claim a.less(b) == (padded(a, width) < padded(b, width))
   decreases a.size
 
-  less_past(a, b, 0)
   if a.size > 0 and b.size > 0 {
     first_place_splits(a, width)
     first_place_splits(b, width)

@@ -33,9 +33,7 @@ proof fn shifts_combine(n: Int, up: Int, down: Int) {
   claim n * power(2, up) / power(2, down) == n * power(2, up - down) / power(2, down - up)
 
   ratios.twos_cancel(up, down)
-  if up >= down {
-    quotient_bound(n * power(2, up), power(2, down), n * power(2, up - down))
-  } else {
+  if up < down {
     big.division_by_product(n * power(2, up), power(2, up), power(2, down - up))
   }
 }

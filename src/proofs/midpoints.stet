@@ -44,7 +44,6 @@ pub proof fn division_finds_gap(
   claim (position - middle).abs() * midpoint(format, number, below)
     == offset(format, number, below).abs() * middle
 
-  big.at_most_quotient(2 * gaps + 2, position, half_gap)
   ratios.compare_alike(position, half_gap, 2 * value, width, 2 * gaps, 1)
   ratios.compare_alike(position, half_gap, 2 * value, width, 2 * gaps + 1, 1)
   ratios.compare_alike(position, half_gap, 2 * value, width, 2 * gaps + 2, 1)
@@ -54,9 +53,6 @@ pub proof fn division_finds_gap(
   scaling_keeps_order(gaps + 1, format.binade_size(), width)
   evenly_spaced(format, shift, gaps + 1)
   prove midpoint(format, number, below) == (2 * gaps + 1) * width
-  big.multiply_both_sides(2 * gaps + 1, position * width, 2 * value * half_gap)
-  prove (position - middle) * midpoint(format, number, below)
-    == offset(format, number, below) * middle
 }
 
 // The nearest float is the one on the decimal's own side of its midpoint.
