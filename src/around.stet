@@ -7,6 +7,8 @@ import ./floats { Format }
 import ./gaps { Gap, are_rivals, is_closest, is_full }
 import ./generate { Suite }
 
+part proofs/around
+
 pub data Request {
   format: Format,
   floats: List<Int>,               // by their bits
@@ -92,14 +94,4 @@ fn Request.cases_in(self, below: Int) -> List<Case> {
   var digit_counts = copy @digit_counts
   if @has_full { digit_counts.push_unique(i32(gap.midpoint.digits.size)) }
   digit_counts.flat_map(digit_count => gap.cases(digit_count))
-}
-
-proof fn joining_keeps_cover(request: Request, below: Int, groups: [List<Case>], at: Int) {
-  require 0 <= at < groups.size, request.is_covered(below, groups[at])
-  claim request.is_covered(below, groups.flat_map(group => group))
-  decreases groups.size
-
-  if at < groups.size - 1 {
-    joining_keeps_cover(request, below, groups[..groups.size - 1], at)
-  }
 }

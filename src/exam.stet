@@ -6,6 +6,8 @@ import ./confirm
 import ./decimals
 import ./floats { Format }
 
+part proofs/exam
+
 // What's wrong with a line of the cases or the answers.
 pub table Problem | message: Str {
   text_after_cr   | "text follows a carriage return (CR); end each line with LF or CR LF"
@@ -139,12 +141,6 @@ fn Answer.severity(self, case: Case) -> i128 {
   }
 }
 
-// So a case's answers may come in any order, and any number of times each.
-pub proof fn repeats_and_order_change_nothing(case: Case, held: Answer, a: Answer, b: Answer) {
-  claim held.worse(a, case).worse(a, case) == held.worse(a, case)
-  claim held.worse(a, case).worse(b, case) == held.worse(b, case).worse(a, case)
-}
-
 // Only the value counts, and not how many digits it has.
 spec fn spelled_answer(format: Format, words: [List<u8>]) -> Answer {
   width = 1 + format.exponent_bits + format.fraction_bits
@@ -178,14 +174,6 @@ spec fn Answer.is_right(self, case: Case) -> Bool {
 }
 
 spec fn Question.is_right(self) -> Bool { @answer.is_right(@case) }
-
-proof fn only_its_bits_are_right(case: Case, answer: Answer) {
-  claim answer.is_right(case) == (answer is :bits(bits) and bits == case.bits)
-
-  if answer is :bits(bits) {
-    confirm.rounding_is_unique(case.format, case.number, bits, case.bits)
-  }
-}
 
 fn Question.is_passed(self) -> Bool {
   claim result == @is_right()
