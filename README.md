@@ -181,7 +181,7 @@ sort.
   Otherwise its kind is the side that it's on.
 - Its relative distance from that midpoint, and the precision that it demands, are exact.
 
-**Proved of the ranking**, in both `generate` and `around` (src/generate.stet and src/main.stet):
+**Proved of the ranking**, in both `generate` and `around` (src/suites.stet and src/main.stet):
 - Every case that's found is printed, with the closest to its midpoint first. At equal relative
   distances, the smaller decimal is first. This supposes that comparing two cases never crashes, as
   it would if memory ran out.

@@ -5,7 +5,7 @@ import ./confirm { is_inside }
 import ./decimals { DigitCount, Scientific }
 import ./floats { Format }
 import ./gaps { Gap, are_rivals, is_closest, is_full }
-import ./generate { Suite }
+import ./suites { Suite }
 
 part proofs/around
 
@@ -65,7 +65,7 @@ pub fn suite(request: Request) -> Suite {
     joining_keeps_cover(request, below, groups, at)
   }
 
-  generate.rank_together(groups)
+  suites.rank_together(groups)
 }
 
 // The lower float of each gap, once. Gaps don't overlap, so no decimal is found twice.

@@ -10,6 +10,7 @@ import ./floats { Format }
 import ./generate
 import ./names { BitList, ValueList }
 import ./search { Target }
+import ./suites { Suite }
 
 // Finds the decimals that are hardest to round to a float.
 type Command =
@@ -148,16 +149,16 @@ fn run_around(options: Around) -> u8 {
   0
 }
 
-fn print_suite(suite: generate.Suite) {
+fn print_suite(suite: Suite) {
   // The cases are printed in the order of their ranking, and nothing else follows the header.
   claim if succeeds {
     io.printed()
-      == generate.header.bytes + suite.ranking.flat_map(at => generate.line(suite.cases[at]).bytes)
+      == suites.header.bytes + suite.ranking.flat_map(at => suites.line(suite.cases[at]).bytes)
   }
 
   io.with_stdout(add => {
-    add(generate.header)
-    for at in suite.ranking { add(generate.line(suite.cases[at])) }
+    add(suites.header)
+    for at in suite.ranking { add(suites.line(suite.cases[at])) }
   })
 }
 

@@ -1,5 +1,6 @@
 // These tests run the real main on a simulated machine.
 import server/scenarios { CommandResult, run_command, start_command, write_file }
+import ./suites
 
 fn with_tool(scene: fn()) { scenarios.run(main, autostart: false, scene) }
 
@@ -121,11 +122,11 @@ test "every named exponent is searched once at every named digit count" (options
       return
     }
 
-    var expected: Text = generate.header
+    var expected: Text = suites.header
     for exponent in exponents {
       for digit_count in digit_counts {
         target = Target { format: :f16, exponent: i32(exponent), digit_count: i32(digit_count) }
-        for case in generate.suite([target], 1, 1).cases { expected.add(generate.line(case)) }
+        for case in generate.suite([target], 1, 1).cases { expected.add(suites.line(case)) }
       }
     }
 
@@ -428,7 +429,7 @@ test "around lists a midpoint's cases once, however many floats share it" with s
 
 test "around prints just the header if there are no cases" with scenarios {
   with_tool(() => {
-    expect run_command("around -f f16 -b 3c00 -d 1..3") == CommandResult { stdout: generate.header }
+    expect run_command("around -f f16 -b 3c00 -d 1..3") == CommandResult { stdout: suites.header }
   })
 }
 
@@ -716,7 +717,7 @@ fn refusal_for_no_lf(line_number: Int) -> CommandResult {
 
 test "check refuses a double that's cut down to a true case for halves" with scenarios {
   with_tool(() => {
-    write_file("cases", "{generate.header}1.9999999999999999e0\t4000")
+    write_file("cases", "{suites.header}1.9999999999999999e0\t4000")
     expect run_command("check cases", input: "1.9999999999999999e0 4000000000000000\n")
       == refusal_for_no_lf(2)
   })
@@ -728,7 +729,7 @@ const three_cases = "9.9999999999999983e22\t44b52d02c7e14af5\tnear-below\t58.64\
 
 test "check refuses cases that are cut inside the last column" with scenarios {
   with_tool(() => {
-    write_file("cases", generate.header + three_cases.trim_suffix("47\n"))
+    write_file("cases", suites.header + three_cases.trim_suffix("47\n"))
     expect run_command("check cases", input: answers_to(three_cases, :f64)) == refusal_for_no_lf(4)
   })
 }
@@ -736,7 +737,7 @@ test "check refuses cases that are cut inside the last column" with scenarios {
 test "check refuses a last line of the cases with no LF, whatever it holds" with scenarios {
   last = each("1e0 3c00", "1e0 3c00\r", "1e0 3c0", three_cases.cut('\n').0, "# deci", " \t", "\r")
   with_tool(() => {
-    write_file("cases", "{generate.header}{three_cases}{last}")
+    write_file("cases", "{suites.header}{three_cases}{last}")
     expect run_command("check cases", input: answers_to(three_cases, :f64)) == refusal_for_no_lf(5)
   })
 }
@@ -817,8 +818,8 @@ test "check refuses cases that are separated by CR alone" with scenarios {
 }
 
 test "check refuses cases that follow a CR in a comment" with scenarios {
-  whole = "{generate.header}1e23\t44b52d02c7e14af6\ttie\tinf\n"
-  hidden = "{generate.header}{three_cases}".replace("\n", "\r")
+  whole = "{suites.header}1e23\t44b52d02c7e14af6\ttie\tinf\n"
+  hidden = "{suites.header}{three_cases}".replace("\n", "\r")
   with_tool(() => {
     write_file("cases", "{whole}{hidden}{whole}")
     expect run_command("check cases", input: "1e23 44b52d02c7e14af6\n")
@@ -827,7 +828,7 @@ test "check refuses cases that follow a CR in a comment" with scenarios {
 }
 
 test "check takes CR LF, white space after a CR, and a last answer with no LF" with scenarios {
-  cases = "{generate.header}{three_cases}1e23 44b52d02c7e14af6\r \n"
+  cases = "{suites.header}{three_cases}1e23 44b52d02c7e14af6\r \n"
   answers = "{right_answers(three_cases)}\n1e23 44b52d02c7e14af6"
   with_tool(() => {
     write_file("cases", cases.replace("\n", "\r\n"))
@@ -870,7 +871,7 @@ test "however a suite's lines end, all of its cases are marked or it's refused" 
 ) with scenarios {
   with_tool(() => {
     output = suite.output()
-    cases = if has_header { output[..] } else { output.trim_prefix(generate.header) }
+    cases = if has_header { output[..] } else { output.trim_prefix(suites.header) }
     write_file("cases", cases)
     with_lf = run_command("check cases")
 

@@ -1,4 +1,4 @@
-part of generate
+part of suites
 
 proof fn positions_can_be_sorted(found: [Case], positions: [Int]) {
   require every at in positions { 0 <= at < found.size }
