@@ -54,8 +54,9 @@ pub spec fn is_measured(
     }
 }
 
-// A case's true relative distance is `gap / midpoint`. Neither reads the stored distance.
-pub spec fn Case.gap(self) -> Int {
+// How far the decimal is from its midpoint. A case's true relative distance is `margin / midpoint`,
+// and neither of those reads the stored distance.
+pub spec fn Case.margin(self) -> Int {
   midpoints.offset(@format, @number, midpoints.float_below(@format, @number, @bits)).abs()
 }
 
@@ -64,7 +65,7 @@ pub spec fn Case.midpoint(self) -> Int {
 }
 
 pub spec fn Case.is_closer(self, other: Case) -> Bool {
-  @gap() * other.midpoint() < other.gap() * @midpoint()
+  @margin() * other.midpoint() < other.margin() * @midpoint()
 }
 
 // What division says about a decimal, before it's confirmed.
@@ -122,8 +123,8 @@ fn propose(format: Format, number: Scientific) -> Proposal? {
   prove position - midpoint.value()
     == division.remainder.value() - if half_gaps % 2 == 0 { grid.half_gap.value() } else { 0 }
   if half_gaps % 2 == 0 {
-    gap = grid.half_gap.checked_sub(division.remainder) else panic("a remainder is the smaller")
-    Proposal { bits: below, kind: :near_below, distance: Distance(gap, midpoint) }
+    margin = grid.half_gap.checked_sub(division.remainder) else panic("a remainder is the smaller")
+    Proposal { bits: below, kind: :near_below, distance: Distance(margin, midpoint) }
   } else if division.remainder.is_zero() {
     Proposal { bits: below + below % 2, kind: :tie, distance: none }
   } else {
@@ -160,11 +161,11 @@ pub fn Case.ranks_before(self, other: Case) -> Bool {
 // The bits that a parser needs to tell which side of its midpoint the decimal is on. No number of
 // them is enough for a tie.
 pub fn Case.precision(self) -> Int? {
-  claim (result is none) == (@gap() == 0)
-  claim if result is some(bits) { distances.is_precision(bits, @gap(), @midpoint()) }
+  claim (result is none) == (@margin() == 0)
+  claim if result is some(bits) { distances.is_precision(bits, @margin(), @midpoint()) }
 
   distance = try @distance
-  proof distances.ratio_gives_precision(distance, @gap(), @midpoint())
+  proof distances.ratio_gives_precision(distance, @margin(), @midpoint())
   distance.precision
 }
 

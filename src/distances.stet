@@ -1,4 +1,5 @@
-// The relative distance of a near miss from its midpoint, kept as an exact fraction.
+// The relative distance of a near miss from its midpoint, kept as an exact fraction. A decimal's
+// *margin* is how far it is from that midpoint, on either side.
 must only panic explicitly
 
 import big { Nat, power }
@@ -8,36 +9,36 @@ part proofs/distances
 
 const leading_bits = 52
 
-// The fraction `gap / midpoint`. Its inverse is `leading * 2^(precision - 1 - leading_bits)`,
+// The fraction `margin / midpoint`. Its inverse is `leading * 2^(precision - 1 - leading_bits)`,
 // rounded down, and those two words settle most comparisons without a long multiplication.
 pub type Distance {
-  gap: Nat,
+  margin: Nat,
   midpoint: Nat,
-  // The fewest bits p for which an error of `midpoint / 2^p` is less than the gap.
+  // The fewest bits p for which an error of `midpoint / 2^p` is less than the margin.
   pub readonly precision: Int,
   leading: u64,
 }
-  claim 0 < @gap.value() <= @midpoint.value()
-  claim is_precision(@precision, @gap.value(), @midpoint.value())
-  claim @leading == leading_of(@precision, @gap.value(), @midpoint.value())
+  claim 0 < @margin.value() <= @midpoint.value()
+  claim is_precision(@precision, @margin.value(), @midpoint.value())
+  claim @leading == leading_of(@precision, @margin.value(), @midpoint.value())
 
-// The distance is the fraction `gap / midpoint`, though maybe in other terms.
-pub spec fn Distance.is_ratio(self, gap: Int, midpoint: Int) -> Bool {
-  midpoint > 0 and @gap.value() * midpoint == gap * @midpoint.value()
+// The distance is the fraction `margin / midpoint`, though maybe in other terms.
+pub spec fn Distance.is_ratio(self, margin: Int, midpoint: Int) -> Bool {
+  midpoint > 0 and @margin.value() * midpoint == margin * @midpoint.value()
 }
 
 pub spec fn Distance.is_less(self, other: Distance) -> Bool {
-  @gap.value() * other.midpoint.value() < other.gap.value() * @midpoint.value()
+  @margin.value() * other.midpoint.value() < other.margin.value() * @midpoint.value()
 }
 
-// An error of `midpoint / 2^bits` is less than the gap, and with one bit fewer it isn't.
-pub spec fn is_precision(bits: Int, gap: Int, midpoint: Int) -> Bool {
-  bits >= 1 and gap * power(2, bits - 1) <= midpoint < gap * power(2, bits)
+// An error of `midpoint / 2^bits` is less than the margin, and with one bit fewer it isn't.
+pub spec fn is_precision(bits: Int, margin: Int, midpoint: Int) -> Bool {
+  bits >= 1 and margin * power(2, bits - 1) <= midpoint < margin * power(2, bits)
 }
 
-spec fn leading_of(precision: Int, gap: Int, midpoint: Int) -> Int {
-  if gap <= 0 { return 0 }
-  midpoint * power(2, leading_bits) / power(2, precision - 1) / gap
+spec fn leading_of(precision: Int, margin: Int, midpoint: Int) -> Int {
+  if margin <= 0 { return 0 }
+  midpoint * power(2, leading_bits) / power(2, precision - 1) / margin
 }
 
 // `2^n <= top / bottom`, for n of either sign. A power is 1 unless its exponent is positive.
@@ -58,16 +59,16 @@ pub fn floor_log2(top: Nat, bottom: Nat) -> Int {
   if order < 0 { guess - 1 } else { guess }
 }
 
-pub fn Distance.new(take gap: Nat, take midpoint: Nat) -> Distance {
-  proved require not gap.is_zero(), gap.compare(midpoint) <= 0
-  claim result.gap.value() == gap.value() and result.midpoint.value() == midpoint.value()
+pub fn Distance.new(take margin: Nat, take midpoint: Nat) -> Distance {
+  proved require not margin.is_zero(), margin.compare(midpoint) <= 0
+  claim result.margin.value() == margin.value() and result.midpoint.value() == midpoint.value()
 
-  whole_bits = floor_log2(midpoint, gap)
+  whole_bits = floor_log2(midpoint, margin)
   extra = leading_bits - whole_bits
   scaled = if extra < 0 { midpoint.shr(-extra) } else { midpoint.shl(extra) }
-  leading = scaled.div_rem(gap)?.quotient.to_u64() else panic("the quotient has 53 bits")
+  leading = scaled.div_rem(margin)?.quotient.to_u64() else panic("the quotient has 53 bits")
   proof shifts_combine(midpoint.value(), leading_bits, whole_bits)
-  Distance { gap, midpoint, precision: whole_bits + 1, leading }
+  Distance { margin, midpoint, precision: whole_bits + 1, leading }
 }
 
 // Returns -1, 0 or 1 as this distance is less than, equal to or greater than the other.
@@ -83,7 +84,7 @@ pub fn Distance.compare(self, other: Distance) -> Int {
     return if own_key > other_key { -1 } else { 1 }
   }
 
-  @gap.mul(other.midpoint).compare(other.gap.mul(@midpoint))
+  @margin.mul(other.midpoint).compare(other.margin.mul(@midpoint))
 }
 
 // Minus the distance's base-2 logarithm. It's for people to read, and too coarse to rank by.

@@ -1,7 +1,7 @@
 type Positive = u32 where it > 0
 
-fn distance(gap: u64, midpoint: u64) -> Distance {
-  Distance(Nat.from_u64(gap), Nat.from_u64(midpoint))
+fn distance(margin: u64, midpoint: u64) -> Distance {
+  Distance(Nat.from_u64(margin), Nat.from_u64(midpoint))
 }
 
 test "floor_log2 brackets the quotient" (top: Positive, bottom: Positive) {
@@ -10,10 +10,13 @@ test "floor_log2 brackets the quotient" (top: Positive, bottom: Positive) {
   expect i128(bottom) << (log + 40) <= scaled_top < i128(bottom) << (log + 41)
 }
 
-test "the precision is the first whose error is less than the gap" (gap: Positive, more: u32) {
-  midpoint = u64(gap) + more
-  precision = distance(gap, midpoint).precision
-  expect i128(gap) << (precision - 1) <= midpoint < i128(gap) << precision
+test "the precision is the first whose error is less than the margin" (
+  margin: Positive,
+  more: u32,
+) {
+  midpoint = u64(margin) + more
+  precision = distance(margin, midpoint).precision
+  expect i128(margin) << (precision - 1) <= midpoint < i128(margin) << precision
 }
 
 test "compares as fractions do" (a: Positive, more_a: u32, b: Positive, more_b: u32) {

@@ -2,7 +2,7 @@
 // the program's arithmetic.
 import big { Integer }
 
-data Row { significand: Int, bits: Int, gap: Integer, midpoint: Integer }
+data Row { significand: Int, bits: Int, margin: Integer, midpoint: Integer }
 data Layout { fraction_bits: Int, bias: Int }
 
 table layout_of(format: Format) -> Layout {
@@ -37,7 +37,7 @@ fn model_row(layout: Layout, significand: Int, above: Integer, factor: Integer) 
   midpoint = model_value(layout, low, factor).add(model_value(layout, high, factor))
   offset = value.shl(1).sub(midpoint)
   bits = if offset.sign() < 0 or (offset.is_zero() and low % 2 == 0) { low } else { high }
-  Row { significand, bits, gap: offset.abs(), midpoint }
+  Row { significand, bits, margin: offset.abs(), midpoint }
 }
 
 fn model(target: Target) -> List<Row> {
@@ -52,14 +52,14 @@ fn model(target: Target) -> List<Row> {
     }
   }
 
-  rows.sort_with((a, b) => a.gap.mul(b.midpoint).compare(b.gap.mul(a.midpoint)) < 0)
+  rows.sort_with((a, b) => a.margin.mul(b.midpoint).compare(b.margin.mul(a.midpoint)) < 0)
   rows
 }
 
 fn expect_model(target: Target) {
   found = ties(target, 100_000) + near_misses(target, 100_000)
   expect found.map(case => "{case.number.digits} {case.bits} {case.kind == :tie}")
-    == model(target).map(row => "{row.significand} {row.bits} {row.gap.is_zero()}")
+    == model(target).map(row => "{row.significand} {row.bits} {row.margin.is_zero()}")
   expect found.all(case => case.number.exponent == target.exponent)
 }
 

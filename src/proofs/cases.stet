@@ -1,8 +1,10 @@
 part of cases
 
 proof fn stored_distance_is_true(case: Case) {
-  claim case.midpoint() > 0 and case.gap() >= 0 and (case.distance is none) == (case.gap() == 0)
-  claim if case.distance is some(near) { near.is_ratio(case.gap(), case.midpoint()) }
+  claim case.midpoint() > 0
+    and case.margin() >= 0
+    and (case.distance is none) == (case.margin() == 0)
+  claim if case.distance is some(near) { near.is_ratio(case.margin(), case.midpoint()) }
 }
 
 proof fn stored_distances_decide(a: Case, b: Case) {

@@ -41,10 +41,11 @@ proof fn shifts_combine(n: Int, up: Int, down: Int) {
 // The shortcut in `compare`. The larger key stands for a number that lies between the two inverses.
 proof fn larger_key_is_closer(near: Distance, far: Distance) {
   claim if (near.precision, near.leading) > (far.precision, far.leading) {
-    near.gap.value() * far.midpoint.value() < far.gap.value() * near.midpoint.value()
+    near.margin.value() * far.midpoint.value() < far.margin.value() * near.midpoint.value()
   }
 
-  (a, b, c, d) = (far.midpoint.value(), far.gap.value(), near.midpoint.value(), near.gap.value())
+  (a, b, c, d) =
+    (far.midpoint.value(), far.margin.value(), near.midpoint.value(), near.margin.value())
   whole = power(2, near.precision - 1)
   if near.precision > far.precision {
     big.power_of_two_is_monotonic(far.precision, near.precision - 1)
@@ -58,11 +59,11 @@ proof fn larger_key_is_closer(near: Distance, far: Distance) {
 }
 
 // The precision doesn't depend on the terms that the fraction is in.
-pub proof fn ratio_gives_precision(distance: Distance, gap: Int, midpoint: Int) {
-  require distance.is_ratio(gap, midpoint)
-  claim is_precision(distance.precision, gap, midpoint)
+pub proof fn ratio_gives_precision(distance: Distance, margin: Int, midpoint: Int) {
+  require distance.is_ratio(margin, midpoint)
+  claim is_precision(distance.precision, margin, midpoint)
 
-  (a, b) = (distance.gap.value(), distance.midpoint.value())
-  ratios.compare_alike(a, b, gap, midpoint, 1, power(2, distance.precision - 1))
-  ratios.compare_alike(a, b, gap, midpoint, 1, power(2, distance.precision))
+  (a, b) = (distance.margin.value(), distance.midpoint.value())
+  ratios.compare_alike(a, b, margin, midpoint, 1, power(2, distance.precision - 1))
+  ratios.compare_alike(a, b, margin, midpoint, 1, power(2, distance.precision))
 }
