@@ -1,7 +1,7 @@
 // Builds a ranked suite of the hardest decimals beside some floats.
 import parallel
 import ./cases { Case }
-import ./confirm { is_inside }
+import ./confirm { is_inside_gap }
 import ./decimals { DigitCount, Scientific }
 import ./floats { Format }
 import ./gaps { Gap, are_rivals, is_closest, is_full }
@@ -26,7 +26,7 @@ spec fn Request.has_gap(self, below: Int) -> Bool { is_beside(@format, @floats, 
 // The decimal is in this gap, and has a digit count that was asked for.
 spec fn Request.admits(self, below: Int, number: Scientific) -> Bool {
   size = number.digits.size
-  is_inside(@format, number, below)
+  is_inside_gap(@format, number, below)
     and ((any count in @digit_counts { count == size })
       or (@has_full and is_full(@format, below, size)))
 }

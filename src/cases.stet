@@ -41,7 +41,7 @@ pub spec fn is_measured(
 ) -> Bool {
   below = midpoints.float_below(format, number, bits)
   offset = midpoints.offset(format, number, below)
-  midpoints.is_in_gap(format, number, below)
+  midpoints.is_lower_float_or_inside_gap(format, number, below)
     and match kind {
       :tie => offset == 0
       :near_below => offset < 0

@@ -30,8 +30,8 @@ pub spec fn denominator_of(number: Scientific) -> Int {
   power(10, number.digits.size - 1 - number.exponent)
 }
 
-// The decimal is above this float, and under the next.
-pub spec fn is_inside(format: Format, number: Scientific, below: Int) -> Bool {
+// The decimal is above this float and under the next, so it's neither of them.
+pub spec fn is_inside_gap(format: Format, number: Scientific, below: Int) -> Bool {
   denominator_of(number) * float_units(format, below) < numerator_of(format, number)
     and numerator_of(format, number) < denominator_of(number) * float_units(format, below + 1)
 }
@@ -94,9 +94,9 @@ pub fn judge(format: Format, number: Scientific, bits: Int) -> Verdict {
   }
 }
 
-pub fn is_between(format: Format, number: Scientific, below: Int) -> Bool {
+pub fn compute_is_inside_gap(format: Format, number: Scientific, below: Int) -> Bool {
   require 0 <= below < format.infinity()
-  claim result == is_inside(format, number, below)
+  claim result == is_inside_gap(format, number, below)
 
   (numerator, denominator) = in_units(format, number)
   times_float(format, denominator, below).compare(numerator) < 0

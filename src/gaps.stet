@@ -1,7 +1,7 @@
 // The gap between two neighboring floats, and the decimals in it that are closest to its midpoint.
 import big { Nat, power }
 import ./cases { Case }
-import ./confirm { denominator_of, float_units, is_inside, numerator_of }
+import ./confirm { denominator_of, float_units, is_inside_gap, numerator_of }
 import ./decimals { DigitCount, Digits, Scientific }
 import ./floats { Format }
 import ./midpoints { offset }
@@ -23,15 +23,15 @@ pub type Gap {
 // Both decimals are in the gap above this float, on the same side of its midpoint or both on it,
 // and have the same length.
 pub spec fn are_rivals(format: Format, below: Int, a: Scientific, b: Scientific) -> Bool {
-  is_inside(format, a, below)
-    and is_inside(format, b, below)
+  is_inside_gap(format, a, below)
+    and is_inside_gap(format, b, below)
     and offset(format, a, below).sign() == offset(format, b, below).sign()
     and a.digits.size == b.digits.size
 }
 
 // The decimal is in the gap, and no rival is closer to the midpoint.
 pub spec fn is_closest(format: Format, below: Int, number: Scientific) -> Bool {
-  is_inside(format, number, below) and every other: Scientific {
+  is_inside_gap(format, number, below) and every other: Scientific {
     if are_rivals(format, below, number, other) { is_as_close(format, below, number, other) }
   }
 }
@@ -89,7 +89,7 @@ pub fn Gap.cases(self, digit_count: DigitCount) -> List<Case> {
 
   // A side or the tie is left out only if there's no such decimal.
   claim every other: Scientific {
-    if other.digits.size == digit_count and is_inside(@format, other, @below) {
+    if other.digits.size == digit_count and is_inside_gap(@format, other, @below) {
       any case in result { are_rivals(@format, @below, case.number, other) }
     }
   }
@@ -109,10 +109,10 @@ pub fn Gap.cases(self, digit_count: DigitCount) -> List<Case> {
 
 // Returns none if the decimal isn't in the gap.
 fn Gap.case(self, take number: Scientific) -> Case? {
-  claim (result is not none) == is_inside(@format, number, @below)
+  claim (result is not none) == is_inside_gap(@format, number, @below)
   claim if result is some(case) { case.format == @format and case.number == number }
 
-  if not confirm.is_between(@format, number, @below) { return none }
+  if not confirm.compute_is_inside_gap(@format, number, @below) { return none }
   case = Case.of(@format, number) else panic("a midpoint's neighbor is within the format's range")
   case
 }

@@ -14,7 +14,7 @@ pub spec fn is_under(format: Format, number: Scientific, bits: Int) -> Bool {
 }
 
 // The decimal is at or above this float, and under the next.
-pub spec fn is_in_gap(format: Format, number: Scientific, below: Int) -> Bool {
+pub spec fn is_lower_float_or_inside_gap(format: Format, number: Scientific, below: Int) -> Bool {
   below >= 0 and not is_under(format, number, below) and is_under(format, number, below + 1)
 }
 

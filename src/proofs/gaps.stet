@@ -76,7 +76,7 @@ spec fn Gap.side(self, number: Scientific) -> Int { offset(@format, number, @bel
 // The first decimal is as close as the second, and is in the gap if that one is.
 spec fn Gap.beats(self, a: Scientific, b: Scientific) -> Bool {
   is_as_close(@format, @below, a, b)
-    and (is_inside(@format, a, @below) or not is_inside(@format, b, @below))
+    and (is_inside_gap(@format, a, @below) or not is_inside_gap(@format, b, @below))
 }
 
 // The decimal is on this side, and beats every other there that has its length.
@@ -103,7 +103,7 @@ proof fn closer_is_inside(gap: Gap, a: Scientific, b: Scientific) {
   width = float_units(gap.format, gap.below + 1) - float_units(gap.format, gap.below)
   (a_miss, b_miss) =
     (offset(gap.format, a, gap.below).abs(), offset(gap.format, b, gap.below).abs())
-  if is_inside(gap.format, b, gap.below) {
+  if is_inside_gap(gap.format, b, gap.below) {
     ratios.ordered_through(-width, 1, -b_miss, denominator_of(b), -a_miss, denominator_of(a))
   }
 }

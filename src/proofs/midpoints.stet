@@ -2,7 +2,7 @@ part of midpoints
 
 // A decimal is under just the floats that come after its gap. So it's in only one gap.
 pub proof fn gap_splits_floats(format: Format, number: Scientific, below: Int, bits: Int) {
-  require is_in_gap(format, number, below), bits >= 0
+  require is_lower_float_or_inside_gap(format, number, below), bits >= 0
   claim is_under(format, number, bits) == (bits > below)
 
   if bits < below {
@@ -39,7 +39,7 @@ pub proof fn division_finds_gap(
   spec gaps = position / half_gap / 2
   spec below = shift * format.binade_size() + gaps
   spec middle = half_gap * (2 * gaps + 1)
-  claim is_in_gap(format, number, below) and midpoint(format, number, below) > 0
+  claim is_lower_float_or_inside_gap(format, number, below) and midpoint(format, number, below) > 0
   claim (position - middle).sign() == offset(format, number, below).sign()
   claim (position - middle).abs() * midpoint(format, number, below)
     == offset(format, number, below).abs() * middle
@@ -57,7 +57,7 @@ pub proof fn division_finds_gap(
 
 // The nearest float is the one on the decimal's own side of its midpoint.
 pub proof fn side_gives_nearest(format: Format, number: Scientific, below: Int) {
-  require is_in_gap(format, number, below), below < format.infinity()
+  require is_lower_float_or_inside_gap(format, number, below), below < format.infinity()
 
   spec side = offset(format, number, below)
   claim if side <= 0 {
@@ -79,7 +79,7 @@ pub proof fn side_gives_nearest(format: Format, number: Scientific, below: Int) 
 }
 
 proof fn others_are_farther(format: Format, number: Scientific, below: Int, other: Int) {
-  require is_in_gap(format, number, below), other >= 0
+  require is_lower_float_or_inside_gap(format, number, below), other >= 0
 
   spec edge = if other <= below { below } else { below + 1 }
   claim other == edge or confirm.miss(format, number, other) > confirm.miss(format, number, edge)
