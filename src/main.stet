@@ -12,20 +12,14 @@ import ./names { BitList, ValueList }
 import ./search { Target }
 import ./suites { Suite }
 
+part commands/generate
+
 // Finds the decimals that are hardest to round to a float.
 type Command =
   | generate(Generate)  // write cases, ranked from the hardest
   | around(Around)      // write the hardest cases beside some floats (default: the format's edges)
   // report a parser's failures, given lines of DECIMAL HEX-BITS
   | check(cases: cli.File, answers: cli.FileOrDash?)
-
-data Generate {
-  exponents: List<Choice>,  // the E of 1.23eE, as in -10..10,308 (default: all that the format has)
-  digits: List<Choice>,     // significant digits, as in 17,19..21 (default: 15..20)
-  count: Size = 10,         // near misses for each exponent and digit count
-  ties: Size = 2,           // exact ties for each exponent and digit count, where there are any
-  format: Format = :f64,
-}
 
 data Around {
   // floats by their bits in hex, as in 0,3c00..3c03
@@ -39,14 +33,6 @@ data Around {
 
 Command is cli.Cli
 
-Generate is cli.Cli {
-  exponents as "-e --exponents LIST",
-  digits as "-d --digits LIST",
-  count as "-n --count N",
-  ties as "-t --ties N",
-  format as "-f --format"
-}
-
 Around is cli.Cli {
   bits as "-b --bits LIST",
   values as "-v --values LIST",
@@ -57,39 +43,6 @@ Around is cli.Cli {
 // The command couldn't be carried out, for a reason that the user can mend.
 type Refusal { message: Text }
 
-fn Generate.targets(self) -> List<Target> {
-  // Nothing is searched that the options didn't ask for.
-  claim if succeeds {
-    every target in result {
-      target.format == @format
-        and (@exponents.is_empty() or choices.any_has(@exponents, target.exponent))
-        and (@digits.is_empty() or choices.any_has(@digits, target.digit_count))
-    }
-  }
-
-  // Each chosen exponent is searched at each chosen digit count, whichever lists they're in.
-  claim if succeeds {
-    every power: i32 {
-      every length: i32 {
-        if choices.any_has(@exponents, power) and choices.any_has(@digits, length) {
-          any target in result { target.exponent == power and target.digit_count == length }
-        }
-      }
-    }
-  }
-
-  (low, high) = (@format.min_exponent, @format.max_exponent)
-  exponents = choices.join(@exponents) else Choice.between(i32(low), i32(high))
-  if not exponents.is_within(low, high) {
-    fail Refusal { message: "{@format.name} has midpoints only at --exponents {low}..{high}" }
-  }
-
-  digit_counts = chosen_digit_counts(@digits)
-  exponents.numbers().flat_map(exponent => {
-    digit_counts.map(digit_count => Target { format: @format, exponent, digit_count })
-  })
-}
-
 fn chosen_digit_counts(lists: [Choice]) -> List<DigitCount> {
   digits = choices.join(lists) else Choice.between(15, 20)
   if not digits.is_within(1, Int.max_value()) {
@@ -97,11 +50,6 @@ fn chosen_digit_counts(lists: [Choice]) -> List<DigitCount> {
   }
 
   digits.numbers().map(number => DigitCount(number))
-}
-
-fn run_generate(options: Generate) -> u8 {
-  print_suite(generate.suite(options.targets(), options.count, options.ties))
-  0
 }
 
 // No midpoint has more than 768 digits. It takes longer cases to catch a parser that reads that
