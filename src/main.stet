@@ -12,7 +12,7 @@ import ./names { BitList, ValueList }
 import ./search { Target }
 import ./suites { Suite }
 
-part commands/generate
+part commands/generate, commands/around
 
 // Finds the decimals that are hardest to round to a float.
 type Command =
@@ -21,24 +21,7 @@ type Command =
   // report a parser's failures, given lines of DECIMAL HEX-BITS
   | check(cases: cli.File, answers: cli.FileOrDash?)
 
-data Around {
-  // floats by their bits in hex, as in 0,3c00..3c03
-  bits: List<BitList>,
-  // the floats that these decimals round to, as in .1,65504,1e-23
-  values: List<ValueList>,
-  // significant digits, where full is as many as the midpoint has (default: 15..20,full,2000)
-  digits: List<DigitChoice>,
-  format: Format = :f64,
-}
-
 Command is cli.Cli
-
-Around is cli.Cli {
-  bits as "-b --bits LIST",
-  values as "-v --values LIST",
-  digits as "-d --digits LIST",
-  format as "-f --format"
-}
 
 // The command couldn't be carried out, for a reason that the user can mend.
 type Refusal { message: Text }
@@ -50,51 +33,6 @@ fn chosen_digit_counts(lists: [Choice]) -> List<DigitCount> {
   }
 
   digits.numbers().map(number => DigitCount(number))
-}
-
-// No midpoint has more than 768 digits. It takes longer cases to catch a parser that reads that
-// many, and ignores the rest.
-const default_around_digits = DigitChoice {
-  counts: Choice { spans: [Span { low: 15, high: 20 }, Span { low: 2000, high: 2000 }] },
-  has_full: true,
-}
-
-// Every list is checked before any is expanded, so a huge range can't hold up a refusal.
-fn Around.request(self) -> Request {
-  // The request has just the floats and the digit counts that are in any of the lists.
-  claim if succeeds { result.format == @format }
-  claim if succeeds and not (@bits.is_empty() and @values.is_empty()) {
-    every bits: Int {
-      result.floats.has(bits) == names.is_named(@format, @bits, @values, bits)
-    }
-  }
-
-  claim if succeeds and not @digits.is_empty() {
-    result.has_full == (any list in @digits { list.has_full }) and every length: DigitCount {
-      result.digit_counts.has(length) == any list in @digits { list.counts.has(length) }
-    }
-  }
-
-  if not @bits.all(list => list.fits(@format)) {
-    infinity = @format.hex(u64(@format.infinity()))
-    fail Refusal { message: "--bits can't be above {infinity}, which is {@format.name}'s infinity" }
-  }
-
-  lists: List<DigitChoice> = if @digits.is_empty() { [default_around_digits] } else { @digits }
-  digit_counts = chosen_digit_counts(lists.map(list => list.counts))
-  has_full = lists.any(list => list.has_full)
-  named = if @bits.is_empty() and @values.is_empty() {
-    @format.edges()
-  } else {
-    names.named_floats(@format, @bits, @values)
-  }
-
-  Request { format: @format, floats: named, digit_counts, has_full }
-}
-
-fn run_around(options: Around) -> u8 {
-  print_suite(around.suite(options.request()))
-  0
 }
 
 fn print_suite(suite: Suite) {
