@@ -186,12 +186,12 @@ sort.
   distances, the smaller decimal is first. This supposes that comparing two cases never crashes, as
   it would if memory ran out.
 
-**Proved of `generate`** (src/generate.stet, src/search.stet and src/main.stet):
+**Proved of `generate`** (src/generate.stet, src/search.stet and src/commands/generate.stet):
 - Each case has the format, one of the exponents and one of the digit counts that you named.
 - Every exponent that you name is searched at every digit count that you name. That the search finds
   the hardest decimals there, or any at all, is only tested.
 
-**Proved of `around`** (src/around.stet, src/gaps.stet, src/values.stet and src/main.stet):
+**Proved of `around`** (src/around.stet, src/gaps.stet, src/values.stet and src/commands/around.stet):
 - It uses all of the floats and digit counts that you name, `full` included, and no others.
 - A `-v` value names the float that it correctly rounds to. For a value whose exponent doesn't fit
   in 32 bits, that's only tested.

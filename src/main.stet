@@ -1,4 +1,4 @@
-// The command line, files and exit codes.
+// The command line, and what its commands share. Each has a file in commands/.
 import cli
 import io
 import system
@@ -12,7 +12,7 @@ import ./names { BitList, ValueList }
 import ./search { Target }
 import ./suites { Suite }
 
-part commands/generate, commands/around
+part commands/generate, commands/around, commands/check
 
 // Finds the decimals that are hardest to round to a float.
 type Command =
@@ -46,41 +46,6 @@ fn print_suite(suite: Suite) {
     add(suites.header)
     for at in suite.ranking { add(suites.line(suite.cases[at])) }
   })
-}
-
-// Passes each line to `handle` with its ending, and names the line in any problem that's found.
-// Standard input is read if there's no path.
-fn read_lines(path: Path?, name: Str, handle: fn(Str) fails Problem) {
-  var input = io.reader_or_stdin(path), line_number = 0
-  while read_line_with_ending(edit input) is some(line) {
-    line_number += 1
-    handle(line) catch problem {
-      fail Refusal { message: "line {line_number} of the {name}: {problem.message}" }
-    }
-  }
-}
-
-const byte_order_mark = "\u{feff}"
-
-// std's `read_line` and `each_line` don't say whether the last line had an ending.
-fn read_line_with_ending(edit input: io.Reader) -> Text? {
-  start = input.position()
-  var bytes = try input.read_until('\n')
-  if input.position() > start + bytes.size { bytes.push('\n') }
-  line = if start == 0 { bytes.strip_prefix(byte_order_mark) else bytes } else { bytes }
-  if line.is_empty() { none } else { line.utf8_lossy() }
-}
-
-fn run_check(cases: Path, answers: Path?) -> u8 {
-  var exam = Exam()
-  read_lines(cases, "cases", line => exam.read_case(line))
-
-  // A run of generate that failed may leave an empty file, which any parser would pass.
-  if exam.is_empty() { fail Refusal { message: "there are no cases to check" } }
-
-  read_lines(answers, "answers", line => exam.read_answer(line))
-  io.with_stdout(add => add(exam.report()))
-  if exam.is_passed() { 0 } else { 1 }
 }
 
 fn main() -> u8 {
