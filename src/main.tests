@@ -1,7 +1,15 @@
 // What the tests in commands/ share. They run the real main on a simulated machine.
-import server/scenarios { CommandResult, run_command, start_command, write_file }
+import server/scenarios { CommandResult, run_command, write_file }
+
+type Length = Int where 1 <= it <= 40  // in significant digits
 
 fn with_tool(scene: fn()) { scenarios.run(main, autostart: false, scene) }
+
+// Runs `check` on a file of these cases, with the answers on standard input.
+fn check(cases: Str, answers: Str = "") -> CommandResult {
+  write_file("cases", cases)
+  run_command("check cases", input: answers)
+}
 
 fn refusal(message: Str) -> CommandResult {
   CommandResult { exit_code: 2, stderr: "halfway: {message}\n" }
@@ -26,5 +34,3 @@ fn answers_to(cases: Str, format: Format, kept_digits: Size = Size.largest()) ->
 
   answers
 }
-
-type Length = Int where 1 <= it <= 40

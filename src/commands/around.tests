@@ -1,6 +1,6 @@
-// Naming floats and digit counts.
+import server/scenarios { CommandResult, run_command }
 
-import server/scenarios { CommandResult, run_command, write_file }
+// Naming floats and digit counts.
 
 test "around takes floats by value and by bits together" with scenarios {
   suite = """
@@ -236,9 +236,8 @@ test "by default, around fails a parser that keeps only 800 digits" with scenari
   with_tool(() => {
     cases = run_command("around -v 1e23").stdout
     careless = answers_to(cases, :f64, kept_digits: 800)
-    write_file("cases", cases)
-    expect run_command("check cases", input: answers_to(cases, :f64)).exit_code == 0
-    expect run_command("check cases", input: careless).exit_code == 1
+    expect check(cases, answers_to(cases, :f64)).exit_code == 0
+    expect check(cases, careless).exit_code == 1
   })
 }
 
@@ -253,9 +252,8 @@ test "by default, around fails a parser that drops late digits, at any finite fl
   bits = format.hex(drawn % u64(format.infinity()))
   with_tool(() => {
     cases = run_command("around -f {format.name} -b {bits}").stdout
-    write_file("cases", cases)
-    expect run_command("check cases", input: answers_to(cases, format)).exit_code == 0
-    expect run_command("check cases", input: answers_to(cases, format, kept_digits)).exit_code == 1
+    expect check(cases, answers_to(cases, format)).exit_code == 0
+    expect check(cases, answers_to(cases, format, kept_digits)).exit_code == 1
   })
 }
 

@@ -45,13 +45,7 @@ fn refusal_for_text_after_cr(line_number: Int) -> CommandResult {
 test "check passes a correct parser on what generate wrote" with scenarios {
   with_tool(() => {
     cases = run_command("generate -e -324,-308,23,308 -d 2,19 -n 2 -t 1").stdout
-    var answers = ""
-    for line in cases.lines()[1..] {
-      text = line.cut('\t').0
-      float = text.to_float() else F64.infinity()
-      answers.add("{text} {float.bits().hex(16)}\n")
-    }
-
+    answers = answers_to(cases, :f64)
     write_file("cases", cases)
     write_file("answers", answers)
     passed = CommandResult { stdout: "# 0 of 18 cases failed\n" }
@@ -68,22 +62,21 @@ test "check passes a correct parser on what around wrote" (drawn: u64, length: L
   bits = "0,{format.hex(drawn % infinity)},{format.hex(infinity)}"
   with_tool(() => {
     cases = run_command("around -f {format.name} -b {bits} -d {length}").stdout
-    write_file("cases", cases)
-    expect run_command("check cases", input: answers_to(cases, format))
+    expect check(cases, answers_to(cases, format))
       == CommandResult { stdout: "# 0 of {cases.lines().size - 1} cases failed\n" }
   })
 }
 
 test "check exits with 1 if an answer is wrong or missing" with scenarios {
   with_tool(() => {
-    write_file("cases", "1e23\t44b52d02c7e14af6\ttie\tinf\r\n")
-    expect run_command("check cases", input: "1e23 44b52d02c7e14af7\r\n") == CommandResult {
+    cases = "1e23\t44b52d02c7e14af6\ttie\tinf\r\n"
+    expect check(cases, "1e23 44b52d02c7e14af7\r\n") == CommandResult {
       exit_code: 1,
       stdout: "# decimal\texpected\tanswer\tkind\tprecision\n"
         + "1e23\t44b52d02c7e14af6\t44b52d02c7e14af7\ttie\texact\n# 1 of 1 case failed\n",
     }
 
-    expect run_command("check cases").exit_code == 1
+    expect check(cases).exit_code == 1
   })
 }
 
@@ -96,8 +89,7 @@ test "check passes right answers that are padded with zeros" with scenarios {
     1e23 000000000000000044b52d02c7e14af6
     """
   with_tool(() => {
-    write_file("cases", "{mixed_cases}\n")
-    expect run_command("check cases", input: "{answers}\n")
+    expect check("{mixed_cases}\n", "{answers}\n")
       == CommandResult { stdout: "# 0 of 5 cases failed\n" }
   })
 }
@@ -122,8 +114,7 @@ test "check tells a wrong padded answer from one that's too large" with scenario
     # the easiest near miss that was rounded wrongly demanded 37 bits
     """
   with_tool(() => {
-    write_file("cases", "{mixed_cases}\n1e-1\t3dcccccd\n")
-    expect run_command("check cases", input: "{answers}\n")
+    expect check("{mixed_cases}\n1e-1\t3dcccccd\n", "{answers}\n")
       == CommandResult { exit_code: 1, stdout: "{report}\n" }
   })
 }
@@ -147,8 +138,7 @@ test "check counts a repeated case once, at the place of its first line" with sc
     # the easiest near miss that was rounded wrongly demanded 37 bits
     """
   with_tool(() => {
-    write_file("cases", "{cases}\n")
-    expect run_command("check cases", input: "1e-1 3dcccccd\n2.04799823e3 44fffff1\n")
+    expect check("{cases}\n", "1e-1 3dcccccd\n2.04799823e3 44fffff1\n")
       == CommandResult { exit_code: 1, stdout: "{report}\n" }
   })
 }
@@ -156,11 +146,9 @@ test "check counts a repeated case once, at the place of its first line" with sc
 test "check refuses a repeated decimal with wrong bits, or in another format" with scenarios {
   twice = "1e23\t44b52d02c7e14af6\n".repeat(2)
   with_tool(() => {
-    write_file("cases", "{twice}1e23\t44b52d02c7e14af7\n")
-    expect run_command("check cases", input: "1e23 44b52d02c7e14af6\n")
+    expect check("{twice}1e23\t44b52d02c7e14af7\n", "1e23 44b52d02c7e14af6\n")
       == refusal("line 3 of the cases: the bits aren't the decimal's correct rounding")
-    write_file("cases", "{twice}1e23\t65a96816\n")
-    expect run_command("check cases", input: "1e23 44b52d02c7e14af6\n")
+    expect check("{twice}1e23\t65a96816\n", "1e23 44b52d02c7e14af6\n")
       == refusal("line 3 of the cases: the decimal is listed twice, in different formats")
   })
 }
@@ -200,40 +188,34 @@ test "check takes joined suites, with an answer for every line" with scenarios {
     # the easiest near miss that was rounded wrongly demanded 57 bits
     """
   with_tool(() => {
-    write_file("cases", "{cases}\n")
-    expect run_command("check cases", input: "{right}\n")
-      == CommandResult { stdout: "# 0 of 5 cases failed\n" }
-    expect run_command("check cases", input: "{faulty}\n")
-      == CommandResult { exit_code: 1, stdout: "{report}\n" }
+    expect check("{cases}\n", "{right}\n") == CommandResult { stdout: "# 0 of 5 cases failed\n" }
+    expect check("{cases}\n", "{faulty}\n") == CommandResult { exit_code: 1, stdout: "{report}\n" }
   })
 }
 
 test "check takes more answers than a case has lines, however they're spelled" with scenarios {
   answers = "1.0001e0 3c00\n1e-8 0\n1.0001e0 0X00003C00\n1e-8 0000\n1.0001e0 3c00\n"
   with_tool(() => {
-    write_file("cases", "1.0001e0\t3c00\n1e-8\t0000\n")
-    expect run_command("check cases", input: answers)
+    expect check("1.0001e0\t3c00\n1e-8\t0000\n", answers)
       == CommandResult { stdout: "# 0 of 2 cases failed\n" }
   })
 }
 
 test "check reports a repeated unreadable answer once" with scenarios {
   with_tool(() => {
-    write_file("cases", "6.552e4\t7c00\n6.5519e4\t7bff\n".repeat(2))
-    expect run_command("check cases", input: "6.552e4 error\n6.5519e4 7bff\n".repeat(2))
-      == CommandResult {
-        exit_code: 1,
-        stdout: "# decimal\texpected\tanswer\tkind\tprecision\n"
-          + "6.552e4\t7c00\tunreadable\ttie\texact\n# 1 of 2 cases failed\n",
-      }
+    cases = "6.552e4\t7c00\n6.5519e4\t7bff\n".repeat(2)
+    expect check(cases, "6.552e4 error\n6.5519e4 7bff\n".repeat(2)) == CommandResult {
+      exit_code: 1,
+      stdout: "# decimal\texpected\tanswer\tkind\tprecision\n"
+        + "6.552e4\t7c00\tunreadable\ttie\texact\n# 1 of 2 cases failed\n",
+    }
   })
 }
 
 test "check refuses an unknown decimal that follows repeated answers" with scenarios {
   answers = "1e23 44b52d02c7e14af6\n".repeat(2) + "2e23 44c52d02c7e14af6\n"
   with_tool(() => {
-    write_file("cases", "1e23\t44b52d02c7e14af6\n".repeat(2))
-    expect run_command("check cases", input: answers)
+    expect check("1e23\t44b52d02c7e14af6\n".repeat(2), answers)
       == refusal("line 3 of the answers: the decimal isn't one of the cases")
   })
 }
@@ -243,21 +225,17 @@ test "check refuses an unknown decimal that follows repeated answers" with scena
 test "check refuses files that it can't use" with scenarios {
   with_tool(() => {
     expect run_command("check cases") == refusal("\"cases\": no such file or folder")
-    write_file("cases", "# decimal\n")
-    expect run_command("check cases") == refusal("there are no cases to check")
-    write_file("cases", "# decimal\n1e0 3c01\n")
-    expect run_command("check cases")
+    expect check("# decimal\n") == refusal("there are no cases to check")
+    expect check("# decimal\n1e0 3c01\n")
       == refusal("line 2 of the cases: the bits aren't the decimal's correct rounding")
-    write_file("cases", "1e0 3c00\n")
-    expect run_command("check cases", input: "2e0 4000")
+    expect check("1e0 3c00\n", "2e0 4000")
       == refusal("line 1 of the answers: the decimal isn't one of the cases")
   })
 }
 
 test "check refuses a case that's far above the largest double" with scenarios {
   with_tool(() => {
-    write_file("cases", "{each("3.6e308", "7e308", "9.9e308")} 7ff0000000000000\n")
-    expect run_command("check cases")
+    expect check("{each("3.6e308", "7e308", "9.9e308")} 7ff0000000000000\n")
       == refusal("line 1 of the cases: the decimal is outside the format's range")
   })
 }
@@ -275,8 +253,7 @@ test "the cases stop at each format's lowest exponent, and at the power of two f
     ("6.55359e4", "6.5536e4", "7c00"),
   )
   with_tool(() => {
-    write_file("cases", "{last} {bits}\n{beyond} {bits}\n")
-    expect run_command("check cases")
+    expect check("{last} {bits}\n{beyond} {bits}\n")
       == refusal("line 2 of the cases: the decimal is outside the format's range")
   })
 }
@@ -284,32 +261,30 @@ test "the cases stop at each format's lowest exponent, and at the power of two f
 // Files that are cut short.
 
 test "check refuses a double that's cut down to a true case for halves" with scenarios {
+  cases = "{suites.header}1.9999999999999999e0\t4000"
   with_tool(() => {
-    write_file("cases", "{suites.header}1.9999999999999999e0\t4000")
-    expect run_command("check cases", input: "1.9999999999999999e0 4000000000000000\n")
-      == refusal_for_no_lf(2)
+    expect check(cases, "1.9999999999999999e0 4000000000000000\n") == refusal_for_no_lf(2)
   })
 }
 
 test "check refuses cases that are cut inside the last column" with scenarios {
   with_tool(() => {
-    write_file("cases", suites.header + three_cases.trim_suffix("47\n"))
-    expect run_command("check cases", input: answers_to(three_cases, :f64)) == refusal_for_no_lf(4)
+    expect check(suites.header + three_cases.trim_suffix("47\n"), answers_to(three_cases, :f64))
+      == refusal_for_no_lf(4)
   })
 }
 
 test "check refuses a last line of the cases with no LF, whatever it holds" with scenarios {
   last = each("1e0 3c00", "1e0 3c00\r", "1e0 3c0", three_cases.cut('\n').0, "# deci", " \t", "\r")
   with_tool(() => {
-    write_file("cases", "{suites.header}{three_cases}{last}")
-    expect run_command("check cases", input: answers_to(three_cases, :f64)) == refusal_for_no_lf(5)
+    expect check("{suites.header}{three_cases}{last}", answers_to(three_cases, :f64))
+      == refusal_for_no_lf(5)
   })
 }
 
 fn expect_whole_lines_or_refusal(left: Str) {
-  write_file("cases", left)
   whole = left.split_inclusive('\n').filter(line => line.ends_with("\n"))
-  run = run_command("check cases", input: right_answers(whole.join("")))
+  run = check(left, right_answers(whole.join("")))
   if whole.join("") != left {
     expect run == refusal_for_no_lf(whole.size + 1)
   } else if whole.size <= 1 {
@@ -342,9 +317,8 @@ test "no cut of the cases around 2 blames a correct parser" with scenarios {
 
 test "check refuses cases that are separated by CR alone" with scenarios {
   with_tool(() => {
-    write_file("cases", three_cases.replace("\n", "\r") + each("\n", ""))
-    expect run_command("check cases", input: "9.9999999999999983e22 44b52d02c7e14af5\n")
-      == refusal_for_text_after_cr(1)
+    cases = three_cases.replace("\n", "\r") + each("\n", "")
+    expect check(cases, "9.9999999999999983e22 44b52d02c7e14af5\n") == refusal_for_text_after_cr(1)
   })
 }
 
@@ -352,8 +326,7 @@ test "check refuses cases that follow a CR in a comment" with scenarios {
   whole = "{suites.header}1e23\t44b52d02c7e14af6\ttie\tinf\n"
   hidden = "{suites.header}{three_cases}".replace("\n", "\r")
   with_tool(() => {
-    write_file("cases", "{whole}{hidden}{whole}")
-    expect run_command("check cases", input: "1e23 44b52d02c7e14af6\n")
+    expect check("{whole}{hidden}{whole}", "1e23 44b52d02c7e14af6\n")
       == refusal_for_text_after_cr(3)
   })
 }
@@ -362,27 +335,23 @@ test "check takes CR LF, white space after a CR, and a last answer with no LF" w
   cases = "{suites.header}{three_cases}1e23 44b52d02c7e14af6\r \n"
   answers = "{right_answers(three_cases)}\n1e23 44b52d02c7e14af6"
   with_tool(() => {
-    write_file("cases", cases.replace("\n", "\r\n"))
-    expect run_command("check cases", input: answers.replace("\n", "\r\n"))
+    expect check(cases.replace("\n", "\r\n"), answers.replace("\n", "\r\n"))
       == CommandResult { stdout: "# 0 of 4 cases failed\n" }
   })
 }
 
 test "a CR in the answers is only white space" with scenarios {
   with_tool(() => {
-    write_file("cases", "1e0 3c00\n")
-    expect run_command("check cases", input: "\r1e0\r3c00\r")
+    expect check("1e0 3c00\n", "\r1e0\r3c00\r")
       == CommandResult { stdout: "# 0 of 1 case failed\n" }
   })
 }
 
 test "check names the first bad line of the cases, whatever is wrong after it" with scenarios {
   with_tool(() => {
-    write_file("cases", "1e0 3c01\n\r1e0 3c00\n1e0")
-    expect run_command("check cases")
+    expect check("1e0 3c01\n\r1e0 3c00\n1e0")
       == refusal("line 1 of the cases: the bits aren't the decimal's correct rounding")
-    write_file("cases", "\r\r\n\r1e0 3c00\n1e0 3c01\n1e0")
-    expect run_command("check cases") == refusal_for_text_after_cr(2)
+    expect check("\r\r\n\r1e0 3c00\n1e0 3c01\n1e0") == refusal_for_text_after_cr(2)
   })
 }
 
@@ -403,13 +372,12 @@ test "however a suite's lines end, all of its cases are marked or it's refused" 
   with_tool(() => {
     output = suite.output()
     cases = if has_header { output[..] } else { output.trim_prefix(suites.header) }
-    write_file("cases", cases)
-    with_lf = run_command("check cases")
+    with_lf = check(cases)
 
     lines = cases.lines()
     ends = List.filled_by(lines.size, at => drawn[at % drawn.size])
-    write_file("cases", List.filled_by(lines.size, at => lines[at] + ends[at].spelling).join(""))
-    expect run_command("check cases") == match ends.find(:cr) {
+    mixed = List.filled_by(lines.size, at => lines[at] + ends[at].spelling).join("")
+    expect check(mixed) == match ends.find(:cr) {
       none => with_lf
       some(at) if at == lines.size - 1 => refusal_for_no_lf(at + 1)
       some(at) => refusal_for_text_after_cr(at + 1)
@@ -420,14 +388,10 @@ test "however a suite's lines end, all of its cases are marked or it's refused" 
 test "check skips a byte-order mark at the start of either file, and nowhere else" with scenarios {
   line = "\u{feff}1e0 3c00\n"
   with_tool(() => {
-    write_file("cases", line)
-    expect run_command("check cases", input: line)
-      == CommandResult { stdout: "# 0 of 1 case failed\n" }
-    expect run_command("check cases", input: line.repeat(2))
+    expect check(line, line) == CommandResult { stdout: "# 0 of 1 case failed\n" }
+    expect check(line, line.repeat(2))
       == refusal("line 2 of the answers: the decimal isn't one of the cases")
-    write_file("cases", line.trim_end())
-    expect run_command("check cases") == refusal_for_no_lf(1)
-    write_file("cases", "\u{feff}")
-    expect run_command("check cases") == refusal("there are no cases to check")
+    expect check(line.trim_end()) == refusal_for_no_lf(1)
+    expect check("\u{feff}") == refusal("there are no cases to check")
   })
 }
