@@ -109,6 +109,26 @@ test "around lists a midpoint's cases once, however many floats share it" with s
   })
 }
 
+test "around takes ranges of bits and of digit counts that overlap" with scenarios {
+  suite = """
+    # decimal\tbits\tkind\thardness
+    8.9e-8\t0001\tnear-below\t7.78
+    3e-8\t0001\tnear-above\t7.24
+    9e-8\t0002\tnear-above\t7.24
+    1.5e-7\t0003\tnear-above\t7.24
+    9.1e-8\t0002\tnear-above\t5.81
+    2.9e-8\t0000\tnear-below\t5.22
+    3.1e-8\t0001\tnear-above\t4.64
+    1.4e-7\t0002\tnear-below\t4.05
+    8e-8\t0001\tnear-below\t3.25
+    2e-8\t0000\tnear-below\t1.60
+    """
+  with_tool(() => {
+    expect run_command("around -f f16 -b 0..2,1 -b 2 -d 2 -d 1..2")
+      == CommandResult { stdout: "{suite}\n" }
+  })
+}
+
 test "around prints just the header if there are no cases" with scenarios {
   with_tool(() => {
     expect run_command("around -f f16 -b 3c00 -d 1..3") == CommandResult { stdout: suites.header }
@@ -294,6 +314,8 @@ test "around refuses a bad list at once, even beside a huge one" with scenarios 
   with_tool(() => {
     expect run_command("around -b 0..7ff0000000000000 -d 0")
       == refusal("--digits has to be at least 1")
+    expect run_command("around -b 0..ffffffffffffffff -d 1")
+      == refusal("--bits can't be above 7ff0000000000000, which is f64's infinity")
     expect run_command("around -f f16 -b 7c01 -d 1..2000000000")
       == refusal("--bits can't be above 7c00, which is f16's infinity")
   })

@@ -150,6 +150,8 @@ test "check refuses a repeated decimal with wrong bits, or in another format" wi
       == refusal("line 3 of the cases: the bits aren't the decimal's correct rounding")
     expect check("{twice}1e23\t65a96816\n", "1e23 44b52d02c7e14af6\n")
       == refusal("line 3 of the cases: the decimal is listed twice, in different formats")
+    expect check("1e23\t44b52d02c7e14af6\n1e23\t65a96816\n", "1e23 44b52d02c7e14af6\n")
+      == refusal("line 2 of the cases: the decimal is listed twice, in different formats")
   })
 }
 
@@ -212,6 +214,33 @@ test "check reports a repeated unreadable answer once" with scenarios {
   })
 }
 
+test "check reports the worst of the answers that disagree" with scenarios {
+  cases = """
+    1e-1\t3fb999999999999a
+    1e23\t44b52d02c7e14af6
+    3e-300\t01c01297d23ab683
+    """
+  answers = """
+    1e-1 3fb9999999999999
+    3e-300 error
+    1e-1 7ff8000000000000
+    1e23 44b52d02c7e14af6
+    1e-1 error
+    1e-1 3fb999999999999a
+    3e-300 01c01297d23ab683
+    """
+  report = """
+    # decimal\texpected\tanswer\tkind\tprecision
+    1e-1\t3fb999999999999a\t7ff8000000000000\tnear-above\t56
+    3e-300\t01c01297d23ab683\tunreadable\tnear-above\t55
+    # 2 of 3 cases failed
+    # the easiest near miss that was rounded wrongly demanded 56 bits
+    """
+  with_tool(() => {
+    expect check("{cases}\n", "{answers}\n") == CommandResult { exit_code: 1, stdout: "{report}\n" }
+  })
+}
+
 test "check refuses an unknown decimal that follows repeated answers" with scenarios {
   answers = "1e23 44b52d02c7e14af6\n".repeat(2) + "2e23 44c52d02c7e14af6\n"
   with_tool(() => {
@@ -237,6 +266,14 @@ test "check refuses a case that's far above the largest double" with scenarios {
   with_tool(() => {
     expect check("{each("3.6e308", "7e308", "9.9e308")} 7ff0000000000000\n")
       == refusal("line 1 of the cases: the decimal is outside the format's range")
+  })
+}
+
+test "check refuses a case beyond the range, even if it's answered rightly" with scenarios {
+  cases = "1e23\t44b52d02c7e14af6\n2e308\t7ff0000000000000\n"
+  with_tool(() => {
+    expect check(cases, "1e23 44b52d02c7e14af6\n2e308 7ff0000000000000\n")
+      == refusal("line 2 of the cases: the decimal is outside the format's range")
   })
 }
 
@@ -393,5 +430,13 @@ test "check skips a byte-order mark at the start of either file, and nowhere els
       == refusal("line 2 of the answers: the decimal isn't one of the cases")
     expect check(line.trim_end()) == refusal_for_no_lf(1)
     expect check("\u{feff}") == refusal("there are no cases to check")
+  })
+}
+
+test "check marks the outermost doubles after a byte-order mark" with scenarios {
+  cases = "\u{feff}1e-324\t0000000000000000\n1.7976931348623159e308\t7ff0000000000000\n"
+  answers = "\u{feff}1e-324 0\n1.7976931348623159e308 7ff0000000000000\n"
+  with_tool(() => {
+    expect check(cases, answers) == CommandResult { stdout: "# 0 of 2 cases failed\n" }
   })
 }

@@ -22,6 +22,29 @@ test "generate covers every exponent of the format by default" with scenarios {
   })
 }
 
+test "generate ranks the cases of its default exponents together" with scenarios {
+  suite = """
+    # decimal\tbits\tkind\thardness
+    4.11e3\t6c04\ttie\tinf
+    1.01e4\t70ee\ttie\tinf
+    6.67e-3\t1ed5\tnear-above\t21.80
+    5.88e-5\t03db\tnear-above\t21.65
+    5.69e-2\t2b48\tnear-below\t21.15
+    1.01e-4\t069e\tnear-below\t20.45
+    7.54e-6\t007f\tnear-above\t19.21
+    2.37e-1\t3396\tnear-above\t18.89
+    1.98e0\t3fec\tnear-above\t16.63
+    3.19e1\t4ffa\tnear-above\t14.32
+    6.53e4\t7bf9\tnear-above\t13.99
+    2.98e-8\t0000\tnear-below\t13.65
+    1.49e-7\t0002\tnear-below\t13.65
+    9.99e3\t70e1\tnear-above\t12.29
+    """
+  with_tool(() => {
+    expect run_command("generate -f f16 -d 3 -n 1 -t 1") == CommandResult { stdout: "{suite}\n" }
+  })
+}
+
 test "generate has the defaults that its help gives" with scenarios {
   with_tool(() => {
     expect run_command("generate -e 23")
