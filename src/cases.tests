@@ -1,6 +1,6 @@
-fn case_of(format: Format, text: Str) -> Case? {
-  Case.of(format, decimals.parse(text) else panic("the test's decimal is well formed"))
-}
+import ./decimals
+
+fn case_of(format: Format, text: Str) -> Case? { Case.of(format, decimals.well_formed(text)) }
 
 fn describe(format: Format, text: Str) -> Text {
   case = case_of(format, text) else return "out of range"

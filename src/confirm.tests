@@ -2,7 +2,7 @@ import ./decimals
 
 // The verdicts on these bits, between those on their two neighbors.
 fn verdicts(format: Format, text: Str, bits: Int) -> List<Verdict> {
-  number = decimals.parse(text) else panic("the test's decimal is well formed")
+  number = decimals.well_formed(text)
   [bits - 1, bits, bits + 1]
     .filter(other => 0 <= other <= format.infinity())
     .map(other => judge(format, number, other))

@@ -1,5 +1,7 @@
+import ./decimals
+
 fn both(text: Str, digit_count: DigitCount) -> Text {
-  number = decimals.parse(text) else panic("the test's decimal is well formed")
+  number = decimals.well_formed(text)
   "{before(number, digit_count)} {after(number, digit_count)}"
 }
 

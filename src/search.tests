@@ -1,6 +1,7 @@
 // The model tries every significand, and places it among the floats by bisection. It calls none of
 // the program's arithmetic.
 import big { Integer }
+import ./decimals
 
 data Row { significand: Int, bits: Int, margin: Integer, midpoint: Integer }
 data Layout { fraction_bits: Int, bias: Int }
@@ -103,7 +104,7 @@ test "finds the published hard cases" {
     "6.802601037806061975e216",
     "4.891559871276714924261e243",
   )
-  number = decimals.parse(text) else panic("it's well formed")
+  number = decimals.well_formed(text)
   target = Target { format: :f64, exponent: number.exponent, digit_count: i32(number.digits.size) }
   expect texts(near_misses(target, 3)).has(text)
 }
