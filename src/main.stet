@@ -3,12 +3,12 @@ import cli
 import io
 import system
 import ./around { Request }
-import ./choices { Choice, DigitChoice, Span }
 import ./decimals { DigitCount }
 import ./exam { Exam, Problem }
 import ./floats { Format }
 import ./generate
-import ./names { BitList, ValueList }
+import ./option_lists { BitList, DigitList, NumberList, ValueList, any_has }
+import ./ranges { Range }
 import ./search { Target }
 import ./suites { Suite }
 
@@ -26,13 +26,12 @@ Command is cli.Cli
 // The command couldn't be carried out, for a reason that the user can mend.
 type Refusal { message: Text }
 
-fn chosen_digit_counts(lists: [Choice]) -> List<DigitCount> {
-  digits = choices.join(lists) else Choice.between(15, 20)
-  if not digits.is_within(1, Int.max_value()) {
+fn digit_counts_in(list: NumberList) -> List<DigitCount> {
+  if not ranges.are_within(list.ranges, 1, Int.max_value()) {
     fail Refusal { message: "--digits has to be at least 1" }
   }
 
-  digits.numbers().map(number => DigitCount(number))
+  list.numbers().map(number => DigitCount(number))
 }
 
 fn print_suite(suite: Suite) {

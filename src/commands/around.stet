@@ -7,7 +7,7 @@ data Around {
   // the floats that these decimals round to, as in .1,65504,1e-23
   values: List<ValueList>,
   // significant digits, where full is as many as the midpoint has (default: 15..20,full,2000)
-  digits: List<DigitChoice>,
+  digits: List<DigitList>,
   format: Format = :f64,
 }
 
@@ -20,8 +20,8 @@ Around is cli.Cli {
 
 // No midpoint has more than 768 digits. It takes longer cases to catch a parser that reads that
 // many, and ignores the rest.
-const default_around_digits = DigitChoice {
-  counts: Choice { spans: [Span { low: 15, high: 20 }, Span { low: 2000, high: 2000 }] },
+const default_around_digits = DigitList {
+  counts: NumberList { ranges: [Range { low: 15, high: 20 }, Range { low: 2000, high: 2000 }] },
   has_full: true,
 }
 
@@ -31,7 +31,7 @@ fn Around.request(self) -> Request {
   claim if succeeds { result.format == @format }
   claim if succeeds and not (@bits.is_empty() and @values.is_empty()) {
     every bits: Int {
-      result.floats.has(bits) == names.is_named(@format, @bits, @values, bits)
+      result.floats.has(bits) == option_lists.is_named(@format, @bits, @values, bits)
     }
   }
 
@@ -46,13 +46,13 @@ fn Around.request(self) -> Request {
     fail Refusal { message: "--bits can't be above {infinity}, which is {@format.name}'s infinity" }
   }
 
-  lists: List<DigitChoice> = if @digits.is_empty() { [default_around_digits] } else { @digits }
-  digit_counts = chosen_digit_counts(lists.map(list => list.counts))
+  lists: List<DigitList> = if @digits.is_empty() { [default_around_digits] } else { @digits }
+  digit_counts = digit_counts_in(NumberList { ranges: lists.flat_map(list => list.counts.ranges) })
   has_full = lists.any(list => list.has_full)
   named = if @bits.is_empty() and @values.is_empty() {
     @format.edges()
   } else {
-    names.named_floats(@format, @bits, @values)
+    option_lists.named_floats(@format, @bits, @values)
   }
 
   Request { format: @format, floats: named, digit_counts, has_full }

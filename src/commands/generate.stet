@@ -2,10 +2,11 @@
 part of main
 
 data Generate {
-  exponents: List<Choice>,  // the E of 1.23eE, as in -10..10,308 (default: all that the format has)
-  digits: List<Choice>,     // significant digits, as in 17,19..21 (default: 15..20)
-  count: Size = 10,         // near misses for each exponent and digit count
-  ties: Size = 2,           // exact ties for each exponent and digit count, where there are any
+  // the E of 1.23eE, as in -10..10,308 (default: all that the format has)
+  exponents: List<NumberList>,
+  digits: List<NumberList>,  // significant digits, as in 17,19..21 (default: 15..20)
+  count: Size = 10,          // near misses for each exponent and digit count
+  ties: Size = 2,            // exact ties for each exponent and digit count, where there are any
   format: Format = :f64,
 }
 
@@ -17,13 +18,15 @@ Generate is cli.Cli {
   format as "-f --format"
 }
 
+const default_generate_digits = NumberList { ranges: [Range { low: 15, high: 20 }] }
+
 fn Generate.targets(self) -> List<Target> {
   // Nothing is searched that the options didn't ask for.
   claim if succeeds {
     every target in result {
       target.format == @format
-        and (@exponents.is_empty() or choices.any_has(@exponents, target.exponent))
-        and (@digits.is_empty() or choices.any_has(@digits, target.digit_count))
+        and (@exponents.is_empty() or any_has(@exponents, target.exponent))
+        and (@digits.is_empty() or any_has(@digits, target.digit_count))
     }
   }
 
@@ -31,7 +34,7 @@ fn Generate.targets(self) -> List<Target> {
   claim if succeeds {
     every power: i32 {
       every length: i32 {
-        if choices.any_has(@exponents, power) and choices.any_has(@digits, length) {
+        if any_has(@exponents, power) and any_has(@digits, length) {
           any target in result { target.exponent == power and target.digit_count == length }
         }
       }
@@ -39,14 +42,24 @@ fn Generate.targets(self) -> List<Target> {
   }
 
   (low, high) = (@format.min_exponent, @format.max_exponent)
-  exponents = choices.join(@exponents) else Choice.between(i32(low), i32(high))
-  if not exponents.is_within(low, high) {
+  exponents = option_lists.join(@exponents) else NumberList { ranges: [Range { low, high }] }
+  if not ranges.are_within(exponents.ranges, low, high) {
     fail Refusal { message: "{@format.name} has midpoints only at --exponents {low}..{high}" }
   }
 
-  digit_counts = chosen_digit_counts(@digits)
-  exponents.numbers().flat_map(exponent => {
-    digit_counts.map(digit_count => Target { format: @format, exponent, digit_count })
+  digit_counts = digit_counts_in(option_lists.join(@digits) else default_generate_digits)
+  pair_up(@format, exponents.numbers(), digit_counts)
+}
+
+fn pair_up(format: Format, exponents: [i32], digit_counts: [DigitCount]) -> List<Target> {
+  claim every power in exponents {
+    every length in digit_counts {
+      any target in result { target.exponent == power and target.digit_count == length }
+    }
+  }
+
+  exponents.flat_map(exponent => {
+    digit_counts.map(digit_count => Target { format, exponent, digit_count })
   })
 }
 
