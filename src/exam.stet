@@ -1,12 +1,13 @@
 // Marks a parser's answers to a file of cases.
 must only panic explicitly
 
+import ./answers { Answer }
 import ./cases { Case }
 import ./confirm
 import ./decimals
 import ./floats { Format }
 
-part report, proofs/exam
+part report
 
 // What's wrong with a line of the cases or the answers.
 pub table Problem | message: Str {
@@ -18,9 +19,6 @@ pub table Problem | message: Str {
   two_formats     | "the decimal is listed twice, in different formats"
   unknown_case    | "the decimal isn't one of the cases"
 }
-
-// An answer is unreadable if it isn't a bit pattern, as when the parser rejected the decimal.
-type Answer = missing | unreadable | bits(u64)
 
 // The answer is the worst that the case has been given.
 data Question { case: Case, answer: Answer }
@@ -116,31 +114,6 @@ pub fn Exam.read_answer(edit self, line: Str) {
   question.answer = question.answer.worse(answer, question.case)
 }
 
-fn Answer.worse(self, other: Answer, case: Case) -> Answer {
-  claim result == self or result == other
-  claim (result == :missing) == (self == :missing and other == :missing)
-
-  // An answer that's wrong or unreadable is never made up for, by an earlier one or a later one.
-  claim if result.is_right(case) {
-    (self == :missing or @is_right(case)) and (other == :missing or other.is_right(case))
-  }
-
-  proof only_its_bits_are_right(case, self)
-  proof only_its_bits_are_right(case, other)
-  if other.severity(case) > @severity(case) { other } else { self }
-}
-
-// A right answer can't hide one that fails, and wrong bits say more than `unreadable` does. No two
-// answers are level, so their order in the file doesn't matter.
-fn Answer.severity(self, case: Case) -> i128 {
-  match self {
-    :missing => 0
-    :bits(bits) if bits == case.bits => 1
-    :unreadable => 2
-    :bits(bits) => 3 + i128(bits)
-  }
-}
-
 // Only the value counts, and not how many digits it has.
 spec fn spelled_answer(format: Format, words: [List<u8>]) -> Answer {
   width = 1 + format.exponent_bits + format.fraction_bits
@@ -166,11 +139,6 @@ fn is_ignored(line: Str) -> Bool { line.trim().is_empty() or line.starts_with("#
 fn parse_bits(format: Format, text: Str) -> u64? {
   bits = try floats.parse_hex(text)
   if bits <= format.max_bits() { bits } else { none }
-}
-
-// This goes by the decimal alone, and not by the bits that the case expects.
-spec fn Answer.is_right(self, case: Case) -> Bool {
-  self is :bits(bits) and confirm.is_rounding(case.format, case.number, bits)
 }
 
 spec fn Question.is_right(self) -> Bool { @answer.is_right(@case) }

@@ -1,4 +1,4 @@
-part of exam
+part of answers
 
 proof fn only_its_bits_are_right(case: Case, answer: Answer) {
   claim answer.is_right(case) == (answer is :bits(bits) and bits == case.bits)
