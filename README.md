@@ -200,7 +200,7 @@ sort.
   on the same side.
 - The case below, on or above a midpoint is left out only if there's no such decimal.
 
-**Proved of `check`** (src/exam.stet):
+**Proved of `check`** (src/lines.stet, src/exam.stet, src/answers.stet and src/report.stet):
 - A line of the cases, even a comment or a blank one, is refused if it doesn't end in LF, or if
   anything but white space follows a CR. Splitting the file into lines is only tested.
 - A line of the cases is refused if its bits are wrong. A new case starts with no answer, and no

@@ -1,3 +1,5 @@
+import ./floats { Format }
+
 const case_lines = """
   # decimal bits kind hardness
   1e23 44b52d02c7e14af6 tie inf
@@ -8,7 +10,7 @@ const case_lines = """
 
 fn marked(case_text: Str, answer_text: Str) -> Exam {
   var exam = Exam()
-  for line in case_text.lines() { exam.read_case("{line}\n") }
+  for line in case_text.lines() { exam.read_case(WholeLine("{line}\n")) }
   for line in answer_text.lines() { exam.read_answer(line) }
   exam
 }
@@ -216,10 +218,10 @@ test "a line of one character is skipped or refused" {
   character = Char(u8(each(0..128)))
   var exam = marked(case_lines, "")
   if character is ' ' | '\t' | '\n' | '\r' | '\u{c}' | '#' {
-    exam.read_case("{character}\n")
+    exam.read_case(WholeLine("{character}\n"))
     exam.read_answer("{character}")
   } else {
-    expect exam.read_case("{character}\n") fails :not_a_case
+    expect exam.read_case(WholeLine("{character}\n")) fails :not_a_case
     expect exam.read_answer("{character}") fails :unknown_case
   }
 

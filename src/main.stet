@@ -4,9 +4,10 @@ import io
 import system
 import ./around { Request }
 import ./decimals { DigitCount }
-import ./exam { Exam, Problem }
+import ./exam { Exam }
 import ./floats { Format }
 import ./generate
+import ./lines { Problem, WholeLine }
 import ./option_lists { BitList, DigitList, NumberList, ValueList, any_has }
 import ./ranges { Range }
 import ./search { Target }

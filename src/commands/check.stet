@@ -3,7 +3,7 @@ part of main
 
 fn run_check(cases: Path, answers: Path?) -> u8 {
   var exam = Exam()
-  read_lines(cases, "cases", line => exam.read_case(line))
+  read_lines(cases, "cases", line => exam.read_case(WholeLine(line)))
 
   // A run of generate that failed may leave an empty file, which any parser would pass.
   if exam.is_empty() { fail Refusal { message: "there are no cases to check" } }
@@ -17,21 +17,10 @@ fn run_check(cases: Path, answers: Path?) -> u8 {
 // Standard input is read if there's no path.
 fn read_lines(path: Path?, name: Str, handle: fn(Str) fails Problem) {
   var input = io.reader_or_stdin(path), line_number = 0
-  while read_line_with_ending(edit input) is some(line) {
+  while lines.read_with_ending(edit input) is some(line) {
     line_number += 1
     handle(line) catch problem {
       fail Refusal { message: "line {line_number} of the {name}: {problem.message}" }
     }
   }
-}
-
-const byte_order_mark = "\u{feff}"
-
-// std's `read_line` and `each_line` don't say whether the last line had an ending.
-fn read_line_with_ending(edit input: io.Reader) -> Text? {
-  start = input.position()
-  var bytes = try input.read_until('\n')
-  if input.position() > start + bytes.size { bytes.push('\n') }
-  line = if start == 0 { bytes.strip_prefix(byte_order_mark) else bytes } else { bytes }
-  if line.is_empty() { none } else { line.utf8_lossy() }
 }
