@@ -219,11 +219,12 @@ sort.
 **Only tested:**
 - That `generate` leaves out no harder near miss and no smaller tie, and lists as many of each as
   were asked for. Also that it lists no decimal twice, and none that's exactly a float. Short
-  decimals are compared with a model that tries every one. For longer ones, test/oracle.py searches
-  by other methods, at samples of the exponents: for near misses at sampled lengths of up to 1,100
-  digits, and for ties at every length that has any.
-- That `around` lists no decimal twice, and that `check` accepts its output. test/around.py compares
-  whole outputs with Python's fractions, for every half, the doubles' edges and samples of the rest.
+  decimals are compared with a model that tries every one. For longer ones, test/generate_oracle.py
+  searches by other methods, at samples of the exponents: for near misses at sampled lengths of up
+  to 1,100 digits, and for ties at every length that has any.
+- That `around` lists no decimal twice, and that `check` accepts its output. test/around_oracle.py
+  compares whole outputs with Python's fractions, for every half, the doubles' edges and samples of
+  the rest.
 - That the default `around` suite catches a parser that drops late digits. test/late_digits.py tries
   every cutoff below 2,000, in each format.
 - That `check` reads every line of both files, skips just the blank ones and the comments, reads

@@ -1,10 +1,10 @@
-"""What the oracles share: running the program, and checking its rows in exact fractions."""
+"""The scripts' shared arithmetic on decimals and floats, which is in exact fractions."""
 import math
-import os
 import struct
-import subprocess
 from collections import namedtuple
 from fractions import Fraction
+
+from program import rows
 
 Format = namedtuple("Format", "name precision min_log max_log")
 F64 = Format("f64", 53, -1022, 1023)
@@ -12,13 +12,10 @@ F32 = Format("f32", 24, -126, 127)
 F16 = Format("f16", 11, -14, 15)
 
 
-def run(*arguments, text=None):
-    command = [os.environ["PROGRAM"], *arguments]
-    return subprocess.run(command, input=text, capture_output=True, text=True)
-
-
-def rows(output):
-    return [line.split("\t") for line in output.splitlines() if not line.startswith("#")]
+def first_digits(text, count):
+    """A case's decimal, as a parser that ignores all but this many of its digits would read it."""
+    mantissa, exponent = text.split("e")
+    return f"{mantissa[:count + len('.')]}e{exponent}"
 
 
 def spacing_at(format, x):

@@ -2,12 +2,12 @@
 """Checks that around's default suites fail a parser that keeps any number of digits below 2,000."""
 from fractions import Fraction
 
-from exact import F16, F32, F64, bits_of, rows, run
+from exact import F16, F32, F64, bits_of, first_digits
+from program import rows, run, run_check
 
 
 def careless_bits(format, text, kept_digits):
-    mantissa, exponent = text.split("e")
-    return bits_of(format, Fraction(f"{mantissa[:kept_digits + len('.')]}e{exponent}"))
+    return bits_of(format, Fraction(first_digits(text, kept_digits)))
 
 
 for format in (F64, F32, F16):
@@ -19,8 +19,6 @@ for format in (F64, F32, F16):
         misses = (careless_bits(format, text, kept_digits) != bits for text, bits, *_ in cases)
         assert any(misses), f"{format.name}'s suite passes a parser that keeps {kept_digits} digits"
 
-    with open("cases", "w") as file:
-        file.write(suite)
     for kept_digits, exit_code in ((1999, 1), (2000, 0)):
-        answers = (f"{text} {careless_bits(format, text, kept_digits)}\n" for text, *_ in cases)
-        assert run("check", "cases", text="".join(answers)).returncode == exit_code, format.name
+        answers = ((text, careless_bits(format, text, kept_digits)) for text, *_ in cases)
+        assert run_check(suite, answers).returncode == exit_code, format.name

@@ -7,7 +7,8 @@ from collections import Counter
 from fractions import Fraction
 from pathlib import Path
 
-from exact import F64, bits_of, rows, run, spacing_at
+from exact import F64, bits_of, spacing_at
+from program import rows, run_check
 
 README = (Path(__file__).parent.parent / "README.md").read_text()
 HALFWAY = '"$PROGRAM" "$@"'
@@ -32,9 +33,9 @@ def rounded_twice(text):
 
 # The short suite has every kind of case, so it catches a parser that passes all of the ties.
 assert run_section("Making a short suite", halfway=HALFWAY).returncode == 0
-short = rows(Path("short.tsv").read_text())
-assert Counter(row[2] for row in short) == {"tie": 100, "near-below": 100, "near-above": 100}
-report = run("check", "short.tsv", text="".join(f"{x} {rounded_twice(x)}\n" for x, *_ in short))
+short = Path("short.tsv").read_text()
+assert Counter(row[2] for row in rows(short)) == {"tie": 100, "near-below": 100, "near-above": 100}
+report = run_check(short, ((text, rounded_twice(text)) for text, *_ in rows(short)))
 assert report.returncode == 1
 assert {row[3] for row in rows(report.stdout)} == {"near-below", "near-above"}
 

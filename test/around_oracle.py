@@ -10,7 +10,8 @@ import struct
 import sys
 from fractions import Fraction
 
-from exact import F16, F32, F64, bits_of, checked_ranking, rows, run
+from exact import F16, F32, F64, bits_of, checked_ranking, first_digits
+from program import rows, run, run_check
 
 
 def infinity_of(format):
@@ -65,10 +66,8 @@ def check_values(format, texts, digit_counts):
 
 
 def exit_code_for(suite, parse):
-    with open("cases", "w") as file:
-        file.write(suite)
-    answers = (f"{text} {struct.pack('>d', parse(text)).hex()}\n" for text, *_ in rows(suite))
-    return run("check", "cases", text="".join(answers)).returncode
+    answers = ((text, struct.pack(">d", parse(text)).hex()) for text, *_ in rows(suite))
+    return run_check(suite, answers).returncode
 
 
 def overflows_early(text):
@@ -81,8 +80,7 @@ def stays_subnormal(text):
 
 
 def keeps_twenty_digits(text):
-    mantissa, exponent = text.split("e")
-    return float(f"{mantissa[:21]}e{exponent}")
+    return float(first_digits(text, 20))
 
 
 # Every half, and then in each format some floats at random and those at each power of ten.

@@ -10,7 +10,8 @@ import struct
 from collections import defaultdict
 from fractions import Fraction
 
-from exact import F16, F32, F64, checked_ranking, distance_of, rows, run, spacing_at
+from exact import F16, F32, F64, checked_ranking, distance_of, first_digits, spacing_at
+from program import rows, run, run_check
 
 
 def bands(format, unit, digits):
@@ -134,17 +135,14 @@ def check_report(suite):
     """A parser that keeps only 19 digits has to fail on just the cases that it gets wrong."""
     answers, expected = [], []
     for text, bits, kind, _ in rows(suite):
-        mantissa, exponent = text.split("e")
-        answer = struct.pack(">d", float(f"{mantissa[:20]}e{exponent}")).hex()
-        answers.append(f"{text} {answer}\n")
+        answer = struct.pack(">d", float(first_digits(text, 19))).hex()
+        answers.append((text, answer))
         if answer != bits:
             distance = distance_of(F64, Fraction(text))
             precision = "exact" if distance == 0 else str(int(1 / distance).bit_length())
             expected.append([text, bits, answer, kind, precision])
 
-    with open("cases", "w") as file:
-        file.write(suite)
-    result = run("check", "cases", text="".join(answers))
+    result = run_check(suite, answers)
     assert expected and result.returncode == 1 and rows(result.stdout) == expected
 
 
