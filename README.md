@@ -1,18 +1,110 @@
 # halfway
 
-Finds the decimal numbers that lie closest to the midpoint between two floats, which are the ones
-that a faulty parser rounds the wrong way, and marks a parser's answers to them.
+`halfway` tests number parsers. It makes the decimal numbers that are hardest to round to a float,
+and then marks your parser's answers to them.
 
-Build it with `stet build -o tmp/halfway`, and put that file on your PATH.
+A parser has to round each decimal to the nearest float. The point halfway between two neighboring
+floats is their *midpoint*, so a decimal below it rounds down, and one above it rounds up. A decimal
+that's exactly on a midpoint is a *tie*, and goes to the float whose last bit is 0, the even one. A
+*near miss* lies just below or just above a midpoint. There, a tiny error in a parser's arithmetic
+gives the wrong float, and random digits almost never come that close.
 
-Two commands make cases. They catch different faults, so a nightly job should run both, and can
-[check them in one run](#checking-both-suites-in-one-run).
+The floats are IEEE 754 doubles (`f64`), unless you ask for singles (`f32`) or halves (`f16`).
+
+## Testing a parser
+
+Build the program, and work in the folder that it's built in:
+
+    $ stet build -o tmp/halfway
+    $ cd tmp
+    $ export PATH="$PWD:$PATH"
+
+### 1. Make the cases
+
+A *case* is a decimal with the bits of the float that it has to round to, and a file of cases is a
+*suite*. This makes a small suite of 21-digit decimals:
+
+    $ halfway generate --exponents 23,65 --digits 21 --count 2 --ties 1 > cases.tsv
+    $ cat cases.tsv
+    # decimal	bits	kind	hardness
+    1.00000000000002097152e23	44b52d02c7e14b74	tie	inf
+    5.09042861529488164137e65	4d9355a89a0c8730	near-below	120.95
+    6.54483679109341925319e65	4d98dbd8c6101b87	near-below	120.95
+    9.99999999999999379243e23	44ea784379d99daf	near-below	76.73
+    9.99999999999996426453e23	44ea784379d99d9a	near-above	76.73
+
+The columns are separated by tabs. The kind is `tie`, or says which side of the midpoint the decimal
+is on. The hardness is `-log2(|decimal - midpoint| / midpoint)`, so it's higher for a closer one.
+The whole file is ranked by that relative distance, exactly, so ties come first.
+
+### 2. Run your parser on them
+
+You need a *harness*, which is a small program that gives each decimal to your parser, and prints it
+with the parser's bits in hex. This one tests Python's `float`. Save it as `harness`, and to test
+another parser, replace the call of `float` or write the same loop in that parser's language.
+
+    #!/usr/bin/env python3
+    import struct
+    import sys
+
+    for line in sys.stdin:
+        if line.strip() and not line.startswith("#"):
+            decimal = line.split()[0]
+            print(decimal, struct.pack(">d", float(decimal)).hex())
+
+Then run it on the cases:
+
+    $ chmod +x harness
+    $ harness < cases.tsv > answers.txt
+
+### 3. Read the report
+
+`check` marks the answers, and Python's are all right:
+
+    $ halfway check cases.tsv answers.txt
+    # 0 of 5 cases failed
+
+To see some failures, change two answers to those of a careless parser that keeps only 19 digits:
+
+    $ sed 's/4b74$/4b73/; s/9d9a$/9d99/' answers.txt > careless.txt
+    $ halfway check cases.tsv careless.txt
+    # decimal	expected	answer	kind	precision
+    1.00000000000002097152e23	44b52d02c7e14b74	44b52d02c7e14b73	tie	exact
+    9.99999999999996426453e23	44ea784379d99d9a	44ea784379d99d99	near-above	77
+    # 2 of 5 cases failed
+    # the easiest near miss that was rounded wrongly demanded 77 bits
+
+Each row is a case that failed, with the right bits and the parser's. The precision is the fewest
+bits p for which an error of `midpoint / 2^p` leaves the decimal on its own side of the midpoint. A
+tie has to be computed exactly. Any wrong bits count as "rounded wrongly", even a NaN's, so look at
+a row's answer before you blame the parser's precision.
+
+The exit code is 0 if every case passed, 1 if any failed, and 2 for a bad option or file.
+
+## A nightly run
+
+Two commands make cases. They catch different faults, so a nightly job should run both.
 - Use `generate` to see whether a parser computes precisely enough. It searches whole exponents for
   the short decimals that come closest to any midpoint.
 - Use `around` to aim at particular floats, such as one from a bug report, or the format's edges,
   where numbers begin to round to zero or infinity (though [not beyond](#where-the-cases-stop)). It
   also writes midpoints in full, and decimals of 2,000 digits beside them. So its default suite
   catches a parser that drops every digit after the Nth, for any N below 2,000.
+
+This script joins their default suites as they are, with their headers, and uses the `harness` from
+above. One of your own has to skip every header, and read lines of over 2,000 characters. For a
+correct parser, the script prints `# 0 of 95140 cases failed`.
+
+    #!/bin/sh
+    set -e
+    halfway generate > cases.tsv
+    halfway around >> cases.tsv
+    harness < cases.tsv > answers.txt
+    halfway check cases.tsv answers.txt
+
+Keep the `set -e`, which stops the script when a command fails, and don't join the steps by pipes,
+which would hide a failure. `check` can't tell that whole lines are missing, or that a suite was cut
+before another was joined to it, so a parser could pass on part of the cases.
 
 ## Searching exponents: `generate`
 
@@ -29,16 +121,12 @@ Two commands make cases. They catch different faults, so a nightly job should ru
 | `-e`, `--exponents` | The E of `1.23eE`, as in `-10..10,308` | all that the format has |
 | `-d`, `--digits` | Significant digits, as in `17,19..21` | `15..20` |
 | `-n`, `--count` | The hardest near misses to list for each exponent and digit count | 10 |
-| `-t`, `--ties` | The exact ties to list for each, where there are any | 2 |
+| `-t`, `--ties` | The smallest ties to list for each, where there are any | 2 |
 | `-f`, `--format` | `f64`, `f32` or `f16` | `f64` |
 
 Each `-e` adds to the exponents and each `-d` to the digit counts, so `-e 23 -e 65` is `-e 23,65`.
 Every list is checked, a number that's named twice is searched once, and a default list applies only
 if its option isn't given at all. For `-n`, `-t` and `-f`, which take one value, the last one wins.
-
-The columns are separated by tabs. The kind is `tie`, or says which side of the midpoint the decimal
-is on. The hardness is `-log2(|decimal - midpoint| / midpoint)`. The whole file is ranked by that
-distance, exactly, so ties come first.
 
 The search is Euclid's algorithm on a power of ten and a power of two, followed by a walk that meets
 the decimals from the hardest down (src/search.stet). On four cores, the default 38,000 cases take
@@ -95,34 +183,24 @@ The default suites stop sooner, just past those two midpoints. Numbers beyond th
 the doubles `1e-325` and `2e308`, are near no midpoint. No suite has them, and `check` refuses them
 if you add them by hand. So a parser that gets them wrong still passes, and they need other tests.
 
-## Checking a parser
+## Marking answers: `check`
 
 `halfway check CASES [ANSWERS]` reads a line for each case, in any order, with the decimal and the
-parser's bits in hex. With no ANSWERS it reads standard input. This tries JavaScript's parser, after
-cutting each number to 19 digits as a careless parser might:
-
-    $ halfway generate -e 23,65 -d 21 -n 2 -t 1 > cases.tsv
-    $ node -e '
-        for (const line of fs.readFileSync(0, "utf8").trim().split("\n").slice(1)) {
-          const text = line.split("\t")[0], view = new DataView(new ArrayBuffer(8));
-          view.setFloat64(0, Number(text.replace(/(\.\d{18})\d+/, "$1")));
-          console.log(text, view.getBigUint64(0).toString(16));
-        }' < cases.tsv | halfway check cases.tsv
-    # decimal	expected	answer	kind	precision
-    1.00000000000002097152e23	44b52d02c7e14b74	44b52d02c7e14b73	tie	exact
-    9.99999999999996426453e23	44ea784379d99d9a	44ea784379d99d99	near-above	77
-    # 2 of 5 cases failed
-    # the easiest near miss that was rounded wrongly demanded 77 bits
-
-The precision is the fewest bits p for which an error of `midpoint / 2^p` leaves the decimal on its
-own side of the midpoint. A tie has to be computed exactly. Any wrong bits count as "rounded
-wrongly", even a NaN's, so look at a row's answer before you blame the parser's precision.
+parser's bits in hex. With no ANSWERS it reads standard input.
 
 An answer's bits are marked by their value. They may be in either case, with or without `0x` or
 `0X`, and have any number of zeros at the start. A wrong answer is reported at the format's own
 width. One that's `missing` is a failure too, and so is one that's `unreadable`, because it isn't
-hex or its value is too large for the format. The exit code is 0 if every case passed, 1 if any
-failed, and 2 for a bad option or file.
+hex (as a bare `0x` isn't), has more text after it or is too large for the format.
+
+The two default suites share 59 decimals. A case that's listed more than once counts once, and keeps
+the place of its first line. The columns after the bits needn't match, but wrong bits are refused on
+any line. So is a decimal that's listed in two formats, since an answer doesn't say which it's for.
+Give each format a run of its own.
+
+A case needs one answer, and may have any number. It passes only if all of them are right, and
+otherwise has one row and counts as one failure. If they disagree, the row shows the highest wrong
+bits, or `unreadable` if there are none, so the order of the answers never matters.
 
 End every line of the cases with LF or CR LF. `check` refuses the file, exits with 2 and names the
 first bad line, counting by LF, if:
@@ -141,32 +219,6 @@ misses on each side of a midpoint, which do catch that parser:
 
     $ halfway generate > all.tsv
     $ awk -F '\t' '++seen[$3] <= 100' all.tsv > short.tsv
-
-## Checking both suites in one run
-
-Join the outputs as they are, with their headers. Here `harness` is your own program, which prints
-each decimal that it reads and the parser's bits. It has to read lines of over 2,000 characters. For
-a correct parser, this nightly script prints `# 0 of 95140 cases failed`.
-
-    #!/bin/sh
-    set -e
-    halfway generate > cases.tsv
-    halfway around >> cases.tsv
-    harness < cases.tsv > answers.txt
-    halfway check cases.tsv answers.txt
-
-Keep the `set -e`, which stops the script when a command fails, and don't join the steps by pipes,
-which would hide a failure. `check` can't tell that whole lines are missing, or that a suite was cut
-before another was joined to it, so a parser could pass on part of the cases.
-
-The two suites share 59 decimals. A case that's listed more than once counts once, and keeps the
-place of its first line. The columns after the bits needn't match, but wrong bits are refused on any
-line. So is a decimal that's listed in two formats, since an answer doesn't say which it's for. Give
-each format a run of its own.
-
-A case needs one answer, and may have any number. It passes only if all of them are right, and
-otherwise has one row and counts as one failure. If they disagree, the row shows the highest wrong
-bits, or `unreadable` if there are none, so the order of the answers never matters.
 
 ## How sure it is
 
