@@ -226,24 +226,27 @@ The proofs are about runs that finish and aren't refused. That a command accepts
 files, finishes and doesn't crash is only tested. The proofs also trust Stet's big integers and its
 sort.
 
-**Proved of every case** (src/cases.stet, with the midpoint defined in src/midpoints.stet):
+**These rules are proved of every case,** in src/cases.stet. The midpoint is defined in
+src/midpoints.stet.
 - Its bits are those of the float nearest to its decimal, and on a tie, the even one. They're also
   compared with both neighboring floats at run time, in exact integers.
 - It's a tie exactly when it's on its midpoint, which is that of the floats on either side of it.
   Otherwise its kind is the side that it's on.
 - Its relative distance from that midpoint, and the precision that it demands, are exact.
 
-**Proved of the ranking**, in both `generate` and `around` (src/suites.stet and src/main.stet):
+**The ranking is proved** for both `generate` and `around`, in src/suites.stet and src/main.stet.
 - Every case that's found is printed, with the closest to its midpoint first. At equal relative
   distances, the smaller decimal is first. This supposes that comparing two cases never crashes, as
   it would if memory ran out.
 
-**Proved of `generate`** (src/generate.stet, src/search.stet and src/commands/generate.stet):
+**These rules are proved of `generate`,** in src/commands/generate.stet, src/generate.stet and
+src/search.stet.
 - Each case has the format, one of the exponents and one of the digit counts that you named.
 - Every exponent that you name is searched at every digit count that you name. That the search finds
   the hardest decimals there, or any at all, is only tested.
 
-**Proved of `around`** (src/around.stet, src/gaps.stet, src/values.stet and src/commands/around.stet):
+**These rules are proved of `around`,** in src/commands/around.stet, src/around.stet, src/gaps.stet
+and src/values.stet.
 - It uses all of the floats and digit counts that you name, `full` included, and no others.
 - A `-v` value names the float that it correctly rounds to. For a value whose exponent doesn't fit
   in 32 bits, that's only tested.
@@ -252,7 +255,8 @@ sort.
   on the same side.
 - The case below, on or above a midpoint is left out only if there's no such decimal.
 
-**Proved of `check`** (src/lines.stet, src/exam.stet, src/answers.stet and src/report.stet):
+**These rules are proved of `check`,** in src/lines.stet, src/exam.stet, src/report.stet,
+src/answers.stet and src/proofs/answers.stet.
 - A line of the cases, even a comment or a blank one, is refused if it doesn't end in LF, or if
   anything but white space follows a CR. Splitting the file into lines is only tested.
 - A line of the cases is refused if its bits are wrong. A new case starts with no answer, and no
@@ -268,25 +272,25 @@ sort.
 - Reading, rounding and marking a case can't overflow or index out of range. One step is left out,
   and is only tested: scaling by powers of ten (src/scales.stet).
 
-**Only tested:**
-- That `generate` leaves out no harder near miss and no smaller tie, and lists as many of each as
-  were asked for. Also that it lists no decimal twice, and none that's exactly a float. Short
-  decimals are compared with a model that tries every one. For longer ones, test/generate_oracle.py
-  searches by other methods, at samples of the exponents: for near misses at sampled lengths of up
-  to 1,100 digits, and for ties at every length that has any.
-- That `around` lists no decimal twice, and that `check` accepts its output. test/around_oracle.py
-  compares whole outputs with Python's fractions, for every half, the doubles' edges and samples of
-  the rest.
-- That the default `around` suite catches a parser that drops late digits. test/late_digits.py tries
+**The following rules are only tested.**
+- `generate` leaves out no harder near miss and no smaller tie, and lists as many of each as were
+  asked for. It lists no decimal twice, and none that's exactly a float. Short decimals are compared
+  with a model that tries every one. For longer ones, test/generate_oracle.py searches by other
+  methods, at samples of the exponents: for near misses at sampled lengths of up to 1,100 digits,
+  and for ties at every length that has any.
+- `around` lists no decimal twice, and `check` accepts its output. test/around_oracle.py compares
+  whole outputs with Python's fractions, for every half, the doubles' edges and samples of the rest.
+- The default `around` suite catches a parser that drops late digits. test/late_digits.py tries
   every cutoff below 2,000, in each format.
-- That `check` reads every line of both files, skips just the blank ones and the comments, reads
-  each case's decimal correctly, and refuses an answer for an unknown decimal.
-- That a suite that's cut short is refused or has just its whole lines marked, and that one with any
-  mix of line ends is refused or has all of its cases marked.
-- The rest of the report: that its rows are in the order of the cases file, their middle columns,
-  which of several failing answers is shown, and the line about the easiest near miss.
-- Reading the options and their lists, and the defaults, such as the format's edges.
-- The hardness, and the way that a case is spelled on its line.
-- The formats' widths and ranges, which the proofs share with the code. The bits are compared with
-  Python's fractions and its parser.
-- The way that each command joins these steps and chooses its exit code.
+- `check` reads every line of both files, skips just the blank ones and the comments, reads each
+  case's decimal correctly, and refuses an answer for an unknown decimal.
+- A suite that's cut short is refused or has just its whole lines marked, and one with any mix of
+  line ends is refused or has all of its cases marked.
+- The report's rows are in the order of the cases file. Their middle columns are right, and so are
+  the choice among several failing answers and the line about the easiest near miss.
+- The options and their lists are read as this page says, and have the defaults that it gives, such
+  as the format's edges.
+- A case's hardness is right, and so is the way that the case is spelled on its line.
+- The formats have the right widths and ranges, which the proofs share with the code. The bits are
+  compared with Python's fractions and its parser.
+- Each command joins these steps correctly, and chooses the right exit code.
