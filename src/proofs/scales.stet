@@ -86,6 +86,5 @@ pub proof fn under_later_binades(
     < grid.half_gap.value() * big.power(2, format.fraction_bits + 2)
 
   size = format.binade_size()
-  big.power_of_two_is_monotonic(own, shift)
   mul_monotonic(big.power(2, own), big.power(2, shift), 2 * size * scale.denominator())
 }
